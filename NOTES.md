@@ -1,0 +1,22 @@
+# Notes
+
+## Open questions
+- **What does a function override when the parameter counts differ?** The spec only says that
+  parameters are matched by position. For now the name alone decides, and the positions that both
+  functions have are inherited. The page says which parameter each text was written for.
+- **Which parent wins when several describe a function?** For now the nearest ancestor does, and
+  among equally near ones, the one that's listed first.
+- **Should a type inherit its parent's description?** The spec speaks of functions, so for now it
+  doesn't: what's said of every Shape seldom describes a Circle.
+
+## Rules that must always hold
+1. A page lists a function's parameters in the order they're declared, each exactly once, whatever
+   the comment says.
+2. What I wrote about a function is never replaced by a parent's words. Only gaps are filled.
+3. An inherited parameter gets the text of the parent's parameter in the same position, whatever
+   either is called.
+4. An at sign inside an example never starts a tag. An example is shown as I wrote it.
+5. A link leads to the innermost declaration of that name, seen from where the link was written,
+   even when the text is inherited. No link on a page is dead.
+6. If a comment no longer matches its function, I'm told the file and the line.
+7. Nothing in a comment can become markup or a script on a page.
