@@ -1,0 +1,80 @@
+// Splits a source into tokens, and notes which documentation comment is directly above each one.
+import scan
+import ./problems { Place, SourceError, Warning }
+
+pub type Kind = name | symbol | end
+pub data Token { kind: Kind, text: Text, place: Place }
+
+// A line of a documentation comment, without its slashes and the space after them.
+pub data CommentLine { text: Text, place: Place }
+
+pub data Tokens {
+  // The last token, and no other, is of the kind `end`.
+  list: List<Token> = [],
+  // Each comment, by the position of the token that's directly below it.
+  comments: Map<Int, List<CommentLine>> = Map(),
+}
+
+const name_bytes = ascii_set_where(c => c is 'a'..='z' | 'A'..='Z' | '0'..='9' | '_')
+const symbol_bytes = ascii_set("\{}()<>,.:?")
+
+// Four or more slashes are a ruled line, and not documentation.
+fn documentation(line: Str) -> Str? {
+  text = try line.strip_prefix("///")
+  if text.starts_with("/") { none } else { text.trim_prefix(" ") }
+}
+
+// Reports a comment that describes nothing, and forgets it.
+fn drop_comment(edit comment: List<CommentLine>, edit warnings: List<Warning>) {
+  if comment.first() is some(first) {
+    warnings.push(Warning { place: first.place, problem: :stray_comment })
+  }
+
+  comment.clear()
+}
+
+fn Tokens.add_code(edit self, line: Str, place: Place, edit warnings: List<Warning>) {
+  var input = scan.new(line)
+  while input.skip_to_token() is some(byte) {
+    if input.rest.starts_with("//") {
+      if documentation(input.rest) is not none {
+        warnings.push(Warning { place, problem: :stray_comment })
+      }
+
+      return
+    }
+
+    start = input.offset()
+    if byte.is_letter() or byte == '_' {
+      @list.push(Token { kind: :name, text: input.eat_while(name_bytes), place })
+    } else if input.eat("->") or (symbol_bytes.has(byte) and input.eat(input.rest[..1])) {
+      @list.push(Token { kind: :symbol, text: input.text_since(start), place })
+    } else {
+      fail SourceError { place, message: "unexpected character '{input.rest.first_chars(1)}'" }
+    }
+  }
+}
+
+pub fn split(source: Str, file: Size, edit warnings: List<Warning>) -> Tokens {
+  var tokens = Tokens {}, comment = List<CommentLine>()
+  lines = source.trim_prefix("\u{feff}").lines()
+  for index, line in lines {
+    place = Place { file, line: index + 1 }
+    code = line.trim_start()
+    if documentation(code) is some(text) {
+      comment.push(CommentLine { text, place })
+    } else if code.is_empty() {
+      drop_comment(edit comment, edit warnings)
+    } else if not code.starts_with("//") {
+      if not comment.is_empty() {
+        tokens.comments[tokens.list.size] = replace(edit comment, [])
+      }
+
+      tokens.add_code(code, place, edit warnings)
+    }
+  }
+
+  drop_comment(edit comment, edit warnings)
+  tokens.list.push(Token { kind: :end, text: "", place: Place { file, line: max(lines.size, 1) } })
+  tokens
+}
