@@ -9,10 +9,11 @@ pub data SourceError { place: Place, message: Text }
 // A flaw in the documentation. The pages can still be built.
 pub data Warning { place: Place, problem: Problem }
 
-pub type Problem = | stray_comment
+pub type Problem = stray_comment | malformed_link
 
 pub fn Problem.message(self) -> Text {
   match self {
     :stray_comment => "this comment isn't directly above a declaration"
+    :malformed_link => "a link is written \{@link NAME} or \{@link NAME label}"
   }
 }

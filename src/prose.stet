@@ -1,0 +1,76 @@
+// The markup inside a paragraph: `code` and {@link NAME label}.
+import scan
+import ./problems { Place, Warning }
+
+// A link as it was written. `label` is empty if it has none.
+pub data Link { name: Text, label: Text, place: Place }
+
+pub type Span = words(Text) | code(Text) | link(Link)
+pub data Paragraph { spans: List<Span> }
+
+const link_opener = "\{@link"
+const blanks = ascii_set(" \t\n")
+const markup_starts = ascii_set("`\{")
+
+// Returns the first word, and the rest without the blanks around it.
+pub fn first_word(text: Str) -> (Str, Str) {
+  (word, rest) = text.trim().cut_in(blanks)
+  (word, (rest else "").trim())
+}
+
+// Reads a name with an optional label after it. Returns none if there's no name.
+pub fn parse_link(text: Str, place: Place) -> Link? {
+  (name, label) = first_word(text)
+  if name.is_empty() { none } else { Link { name, label, place } }
+}
+
+fn eat_code(edit input: scan.Scanner) -> Str? {
+  (code, some(_)) = (try input.rest.strip_prefix("`")).cut('`') else return none
+  _ = input.eat("`{code}`")
+  code
+}
+
+fn eat_link(edit input: scan.Scanner, place: Place) -> Link? {
+  var ahead = copy input
+  if not ahead.eat(link_opener) or ahead.eat_while(blanks).is_empty() { return none }
+
+  // Stopping at an opening brace keeps an unclosed link from swallowing the next one.
+  link = try parse_link(ahead.eat_until_one_of(ascii_set("\{}")), place)
+  if not ahead.eat("}") { return none }
+  input = ahead
+  link
+}
+
+fn Paragraph.add_words(edit self, words: Str) {
+  if words.is_empty() { return }
+  if edit @spans.last() is some(:words(before)) {
+    before.add(words)
+  } else {
+    @spans.push(:words(words))
+  }
+}
+
+// Reads a paragraph that begins on the line `start`. Markup that isn't closed stays as words.
+pub fn parse(text: Str, start: Place, edit warnings: List<Warning>) -> Paragraph {
+  var paragraph = Paragraph { spans: [] }, input = scan.new(text), place = start
+  while not input.is_at_end() {
+    offset = input.offset()
+    if eat_code(edit input) is some(code) {
+      paragraph.spans.push(:code(code))
+    } else if eat_link(edit input, place) is some(link) {
+      paragraph.spans.push(:link(link))
+    } else {
+      if input.rest.starts_with(link_opener) {
+        warnings.push(Warning { place, problem: :malformed_link })
+      }
+
+      _ = input.eat("`") or input.eat("\{")
+      _ = input.eat_until_one_of(markup_starts)
+      paragraph.add_words(input.text_since(offset))
+    }
+
+    place.line += input.text_since(offset).count("\n")
+  }
+
+  paragraph
+}

@@ -1,0 +1,41 @@
+fn line(number: Int) -> Place { Place { file: 0, line: number } }
+
+// Returns the spans of a paragraph on line 1, and the lines that have malformed links.
+fn read(text: Str) -> (List<Span>, List<Int>) {
+  var warnings = List<Warning>()
+  paragraph = parse(text, line(1), edit warnings)
+  (paragraph.spans, warnings.map(warning => warning.place.line))
+}
+
+test "a paragraph has words, code and links" {
+  (spans, malformed) = read("Use `x` on\n\{@link a.B} or \{@link c the\nother}.")
+  expect malformed.is_empty()
+  expect spans == [
+    :words("Use "),
+    :code("x"),
+    :words(" on\n"),
+    :link(Link { name: "a.B", label: "", place: line(2) }),
+    :words(" or "),
+    :link(Link { name: "c", label: "the\nother", place: line(2) }),
+    :words("."),
+  ]
+}
+
+test "a link inside code is only code" {
+  expect read("`\{@link a}`") == ([:code("\{@link a}")], [])
+}
+
+test "other braces, at signs and a lone backtick are words" {
+  text = "a \{b} me@example.org ` é"
+  expect read(text) == ([:words(text)], [])
+}
+
+test "a malformed link is reported on its line, and kept as words" {
+  text = "a\nb {each("\{@link", "\{@link}", "\{@link }", "\{@link a", "\{@linked a}")}"
+  expect read(text) == ([:words(text)], [2])
+}
+
+test "an unclosed link doesn't swallow the next one" {
+  expect read("\{@link a \{@link b}")
+    == ([:words("\{@link a "), :link(Link { name: "b", label: "", place: line(1) })], [1])
+}
