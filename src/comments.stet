@@ -1,0 +1,98 @@
+// Reads a documentation comment into its description, tags and examples.
+import ./problems { Place, Problem, Warning }
+import ./prose { Link, Paragraph }
+import ./roles { Role }
+import ./tokens { CommentLine }
+
+pub data Tag { text: Paragraph, place: Place }
+pub data Example { caption: Text, lines: List<Text> }
+
+// A tag with no text is left out, so whatever is here says something.
+pub data Comment {
+  description: List<Paragraph> = [],
+  // By name, in the order they were written.
+  parameters: Map<Text, Tag> = Map(),
+  returns: Tag? = none,
+  see_also: List<Link> = [],
+  examples: List<Example> = [],
+}
+
+// Adds a tag with all of its lines, or returns the reason for leaving it out.
+fn Comment.add_tag(edit self, text: Str, place: Place, edit warnings: List<Warning>) -> Problem? {
+  (tag, rest) = prose.first_word(text)
+  match tag {
+    "@param" => {
+      (name, words) = prose.first_word(rest)
+      if words.is_empty() { return :empty_tag("@param {name}".trim()) }
+      if @parameters.has(name) { return :repeated_tag("@param {name}") }
+      @parameters[name] = tag_ending_with(words, text, place, edit warnings)
+    }
+    "@returns" | "@return" => {
+      if rest.is_empty() { return :empty_tag(tag) }
+      if @returns is not none { return :repeated_tag(tag) }
+      @returns = tag_ending_with(rest, text, place, edit warnings)
+    }
+    "@see" => @see_also.push(prose.parse_link(rest, place) else return :empty_tag(tag))
+    else => return :unknown_tag(tag)
+  }
+
+  none
+}
+
+// `words` is the end of the tag's `whole` text, and may begin on a later line than the tag does.
+fn tag_ending_with(words: Str, whole: Str, place: Place, edit warnings: List<Warning>) -> Tag {
+  start = Place { ..place, line: place.line + whole.count("\n") - words.count("\n") }
+  Tag { text: prose.parse(words, start, edit warnings), place }
+}
+
+// Returns the end of the run of lines from `start` on that have this role.
+fn end_of_run(line_roles: [Role], start: Int, role: Role) -> Int {
+  start + (line_roles[start..].find_where(next => next != role) else line_roles.size - start)
+}
+
+// Joins the lines of a paragraph or a tag. A plain comment among them leaves an empty line, so that
+// counting line breaks gives a link's line in the source.
+fn joined(lines: [CommentLine]) -> Text {
+  var text = ""
+  for at, line in lines {
+    if at > 0 {
+      text.add("\n".repeat(line.place.line - lines[at - 1].place.line))
+    }
+
+    text.add(line.text.trim())
+  }
+
+  text
+}
+
+pub fn parse(lines: [CommentLine], edit warnings: List<Warning>) -> Comment {
+  line_roles = roles.of(lines)
+  var comment = Comment {}
+  for at, line in lines {
+    place = line.place
+    match line_roles[at] {
+      :text if at == 0 or line_roles[at - 1] is :blank | :closes_example => {
+        text = joined(lines[at..end_of_run(line_roles, at, :text)])
+        comment.description.push(prose.parse(text, place, edit warnings))
+      }
+      :tag => {
+        text = joined(lines[at..end_of_run(line_roles, at + 1, :text)])
+        if comment.add_tag(text, place, edit warnings) is some(problem) {
+          warnings.push(Warning { place, problem })
+        }
+      }
+      :opens_example => {
+        end = end_of_run(line_roles, at + 1, :in_example)
+        if end == lines.size { warnings.push(Warning { place, problem: :unclosed_example }) }
+        comment.examples.push(Example {
+          caption: line.text.trim().trim_start_chars("`").trim(),
+          lines: lines[at + 1..end].map(inside => inside.text),
+        })
+      }
+      // These have no text, or were read with the line that they continue.
+      :text | :blank | :in_example | :closes_example => {}
+    }
+  }
+
+  comment
+}
