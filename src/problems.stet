@@ -11,20 +11,31 @@ pub data Warning { place: Place, problem: Problem }
 
 pub type Problem =
   | stray_comment
+  | repeated_module_comment(name: Text)
   | malformed_link
   | unclosed_example
   | unknown_tag(tag: Text)
   | empty_tag(tag: Text)
   | repeated_tag(tag: Text)
+  | tag_outside_function(tag: Text, name: Text)
+  | unknown_parameter(parameter: Text, function: Text)
+  | parameter_out_of_order(parameter: Text, declared_before: Text)
+  | unexpected_result(function: Text)
 
 pub fn Problem.message(self) -> Text {
   match self {
     :stray_comment => "this comment isn't directly above a declaration"
+    :repeated_module_comment(name) => "module {name} already has a comment, and that one is used"
     :malformed_link => "a link is written \{@link NAME} or \{@link NAME label}"
     :unclosed_example => "this example has no closing line of backticks"
     :unknown_tag("@example") => "@example isn't a tag: put an example between two lines of ```"
     :unknown_tag(tag) => "{tag} isn't a tag: the tags are @param, @returns and @see"
     :empty_tag(tag) => "{tag} has no text"
     :repeated_tag(tag) => "{tag} is repeated, and the first one is used"
+    :tag_outside_function(tag, name) => "{tag} doesn't apply to {name}, which isn't a function"
+    :unknown_parameter(parameter, function) => "{function} has no parameter named {parameter}"
+    :parameter_out_of_order(parameter, other) =>
+      "{parameter} is declared before {other}, but documented after it"
+    :unexpected_result(function) => "{function} returns nothing, but has @returns"
   }
 }
