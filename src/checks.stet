@@ -1,6 +1,7 @@
 // Compares each comment with the declaration below it.
 import ./comments { Comment }
 import ./library { Id, Library, Signature }
+import ./names
 import ./problems { Warning }
 
 fn stale_tags(comment: Comment, signature: Signature, function: Str) -> List<Warning> {
@@ -38,6 +39,11 @@ fn misplaced_tags(comment: Comment, name: Str) -> List<Warning> {
   warnings
 }
 
+fn broken_links(library: Library, author: Id, comment: Comment) -> List<Warning> {
+  broken = comment.links().filter(link => names.resolve(library, author, link.name) is none)
+  broken.map(link => Warning { place: link.place, problem: :unresolved_link(link.name) })
+}
+
 pub fn warnings(library: Library) -> List<Warning> {
   var found = List<Warning>()
   for id: Id, declaration in library.declarations {
@@ -47,6 +53,8 @@ pub fn warnings(library: Library) -> List<Warning> {
       :function(signature) => stale_tags(comment, signature, name)
       :module | :type(_) => misplaced_tags(comment, name)
     })
+
+    found.append(broken_links(library, id, comment))
   }
 
   found

@@ -17,6 +17,12 @@ pub data Comment {
   examples: List<Example> = [],
 }
 
+pub fn Comment.links(self) -> List<Link> {
+  var paragraphs = @description + @parameters.map((_, tag) => tag.text)
+  if @returns is some(tag) { paragraphs.push(tag.text) }
+  paragraphs.flat_map(paragraph => paragraph.links()) + @see_also
+}
+
 // Adds a tag with all of its lines, or returns the reason for leaving it out.
 fn Comment.add_tag(edit self, text: Str, place: Place, edit warnings: List<Warning>) -> Problem? {
   (tag, rest) = prose.first_word(text)

@@ -48,6 +48,8 @@ pub data Declaration {
   scope: Id?,
   comment: Comment? = none,
   members: Map<Text, Id> = Map(),
+  // A type's parents, which are looked up once all the sources have been read.
+  parents: List<Id> = [],
 }
 
 // The first declaration is the top level: a module with no name, which all the sources share.
@@ -74,13 +76,36 @@ pub fn Library.declare(edit self, scope: Id, name: Str, take kind: Kind, place: 
 
 // Returns the declaration and then the scopes around it, from the innermost to the top level.
 pub fn Library.outward(self, from: Id) -> List<Id> {
+  claim result.first() == from
+  claim every at in 0..result.size { @declarations[result[at]].scope == result.get(at + 1) }
+
   var scopes: List<Id> = [from], current = from
   while @declarations[current].scope is some(outer) {
+    invariant scopes.first() == from and scopes.last() == current
+    invariant every at in 1..scopes.size {
+      Int(scopes[at - 1]) < @declarations.size and @declarations[scopes[at - 1]].scope == scopes[at]
+    }
+
     scopes.push(outer)
     current = outer
   }
 
   scopes
+}
+
+// Returns the declaration and then its ancestors, nearest first. Of those that are equally near,
+// the one that's listed first comes first. Each comes once, even if the parents form a cycle.
+pub fn Library.lineage(self, from: Id) -> List<Id> {
+  var found: List<Id> = [from], seen = Set.of([from]), at = 0
+  while at < found.size {
+    for parent in @declarations[found[at]].parents {
+      if seen.add(parent) { found.push(parent) }
+    }
+
+    at += 1
+  }
+
+  found
 }
 
 // Returns a name such as shapes.Circle.area.

@@ -21,6 +21,9 @@ pub type Problem =
   | unknown_parameter(parameter: Text, function: Text)
   | parameter_out_of_order(parameter: Text, declared_before: Text)
   | unexpected_result(function: Text)
+  | unknown_parent(name: Text)
+  | own_ancestor(name: Text)
+  | unresolved_link(name: Text)
 
 pub fn Problem.message(self) -> Text {
   match self {
@@ -37,5 +40,8 @@ pub fn Problem.message(self) -> Text {
     :parameter_out_of_order(parameter, other) =>
       "{parameter} is declared before {other}, but documented after it"
     :unexpected_result(function) => "{function} returns nothing, but has @returns"
+    :unknown_parent(name) => "the parent {name} isn't a type that's in scope"
+    :own_ancestor(name) => "{name} is its own ancestor"
+    :unresolved_link(name) => "the link to {name} leads to nothing that's in scope"
   }
 }

@@ -8,6 +8,10 @@ pub data Link { name: Text, label: Text, place: Place }
 pub type Span = words(Text) | code(Text) | link(Link)
 pub data Paragraph { spans: List<Span> }
 
+pub fn Paragraph.links(self) -> List<Link> {
+  @spans.filter_map(span => if span is :link(link) { link } else { none })
+}
+
 const link_opener = "\{@link"
 const blanks = ascii_set(" \t\n")
 const markup_starts = ascii_set("`\{")

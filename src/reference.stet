@@ -1,6 +1,7 @@
 // Puts the steps together: from the texts of the sources to a library and its warnings.
 import ./checks
 import ./library { Library }
+import ./names
 import ./parser
 import ./problems { Warning }
 
@@ -10,6 +11,7 @@ pub data Reference { library: Library, warnings: List<Warning> }
 pub fn of(sources: [Text]) -> Reference {
   var library = Library(), warnings = List<Warning>()
   for file, source in sources { parser.add_source(edit library, source, file, edit warnings) }
+  names.connect_parents(edit library, edit warnings)
   warnings.append(checks.warnings(library))
   warnings.sort_by(warning => (warning.place.file, warning.place.line))
   Reference { library, warnings }
