@@ -29,3 +29,29 @@ test "only a function has parameters and a result" {
     "2: @param doesn't apply to T, which isn't a function",
   ]
 }
+
+test "a renamed parameter is reported at both ends" {
+  expect warnings_in("/// Waits.\n/// @param ms how long\nfn wait(seconds)")
+    == ["2: wait has no parameter named ms", "3: wait has no @param for seconds"]
+}
+
+test "what's missing is reported, unless it's inherited" {
+  source = `
+    type Base {
+      /// @param a first
+      fn f(a) -> T
+      fn g(a, b) -> T
+    }
+    type Child : Base {
+      /// Own.
+      /// @returns own
+      fn f(renamed, added) -> T
+    }
+    `
+  expect warnings_in(source) == [
+    "3: Base.f has no description",
+    "3: Base.f has no @returns for its result",
+    "4: Base.g isn't documented",
+    "9: Child.f has no @param for added",
+  ]
+}

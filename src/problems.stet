@@ -24,6 +24,10 @@ pub type Problem =
   | unknown_parent(name: Text)
   | own_ancestor(name: Text)
   | unresolved_link(name: Text)
+  | undocumented(function: Text)
+  | missing_description(function: Text)
+  | missing_parameter(parameter: Text, function: Text)
+  | missing_result(function: Text)
 
 pub fn Problem.message(self) -> Text {
   match self {
@@ -43,5 +47,9 @@ pub fn Problem.message(self) -> Text {
     :unknown_parent(name) => "the parent {name} isn't a type that's in scope"
     :own_ancestor(name) => "{name} is its own ancestor"
     :unresolved_link(name) => "the link to {name} leads to nothing that's in scope"
+    :undocumented(function) => "{function} isn't documented"
+    :missing_description(function) => "{function} has no description"
+    :missing_parameter(parameter, function) => "{function} has no @param for {parameter}"
+    :missing_result(function) => "{function} has no @returns for its result"
   }
 }
