@@ -1,0 +1,98 @@
+// Gives each declaration an address, and turns comments' text and links into HTML.
+import markup
+import ./library { Id, Library, TypePart }
+import ./names
+import ./prose { Link, Paragraph }
+
+// The top level, each module and each type has a page. A function is on its scope's page.
+pub type Site { pub readonly library: read Library, pub readonly files: Map<Id, Text> }
+
+// Most disks allow 255 bytes in a name. This leaves room for a number and the extension.
+const longest_stem = 200
+
+pub fn Site.new(library: Library) -> Site {
+  var files = Map<Id, Text>(), uses = Map<Text, Int>()
+  for id: Id, declaration in library.declarations {
+    if declaration.kind is :function(_) { continue }
+    whole: Text = if id == library.top() { "index" } else { library.full_name(id) }
+    stem = whole.first_bytes(longest_stem)
+
+    // Some disks ignore case. No name has a hyphen, so a numbered file can't clash with another.
+    edit count = uses.get_or_insert(stem.lower_ascii(), 0)
+    count += 1
+    files[id] = if count == 1 { "{stem}.html" } else { "{stem}-{count}.html" }
+  }
+
+  Site { library, files }
+}
+
+pub fn parameter_anchor(function: Str, parameter: Str) -> Text { "{function}.{parameter}" }
+
+fn Site.link_into_page(self, function: Id, anchor: Str, label: Html) -> Html {
+  scope = @library.declarations[function].scope else panic("a function is in a scope")
+  file = @files.get(scope) else panic("every scope has a page")
+  "<a href=\"./{file}#{anchor}\">{label}</a>"
+}
+
+pub fn Site.link_to(self, id: Id, label: Html) -> Html {
+  file = @files.get(id) else return @link_into_page(id, @library.declarations[id].name, label)
+  "<a href=\"./{file}\">{label}</a>"
+}
+
+pub fn Site.parameter_name(self, function: Id, position: Int) -> Str? {
+  :function(signature) = @library.declarations[function].kind else return none
+  signature.parameters.get(position)?.name
+}
+
+fn label_or_name(link: Link, name: Str) -> Html {
+  if link.label.is_empty() { "<code>{name}</code>" } else { "{link.label}" }
+}
+
+// Shows a link from the comment of `author` as a part of the entry for `subject`. Those differ if
+// the text is inherited, and then a parameter is the subject's in the same position, if it has one.
+pub fn Site.link(self, link: Link, author: Id, subject: Id) -> Html {
+  match names.resolve(@library, author, link.name) {
+    some(:declaration(id)) => @link_to(id, label_or_name(link, link.name.trim_prefix(".")))
+    some(:parameter(position)) => {
+      (function, name) = match @parameter_name(subject, position) {
+        some(renamed) => (subject, renamed)
+        none => (author, link.name[..])
+      }
+
+      anchor = parameter_anchor(@library.declarations[function].name, name)
+      @link_into_page(function, anchor, label_or_name(link, name))
+    }
+    none => label_or_name(link, link.name)
+  }
+}
+
+pub fn Site.paragraph(self, paragraph: Paragraph, author: Id, subject: Id) -> Html {
+  var html: Html = ""
+  for span in paragraph.spans {
+    html.add(match span {
+      :words(words) => "{words}"
+      :code(code) => "<code>{code}</code>"
+      :link(link) => @link(link, author, subject)
+    })
+  }
+
+  html
+}
+
+// Shows a type's name with a link, if it's declared. One such as Int needn't be.
+pub fn Site.type_name(self, name: Str, user: Id) -> Html {
+  label: Html = "{name}"
+  if names.resolve_type(@library, user, name) is some(id) { @link_to(id, label) } else { label }
+}
+
+pub fn Site.type_expression(self, parts: [TypePart], user: Id) -> Html {
+  var html: Html = ""
+  for part in parts {
+    html.add(match part {
+      :name(name) => @type_name(name, user)
+      :punctuation(text) => "{text}"
+    })
+  }
+
+  html
+}

@@ -1,0 +1,59 @@
+import ./entries
+import ./helpers { id_of }
+import ./reference
+
+fn files(source: Str) -> List<Text> {
+  library = reference.of([source]).library
+  Site(library).files.values()
+}
+
+fn description(source: Str, function: Str) -> Text {
+  library = reference.of([source]).library
+  id = id_of(library, function)
+  passage = entries.of(library, id).description else panic("the function has no description")
+  Site(library).paragraph(passage.paragraphs[0], passage.author, id).into_text()
+}
+
+test "no two pages share a file, even on a disk that ignores case" {
+  expect files("module m \{ type Url  type URL  fn f() }  module index")
+    == ["index.html", "m.html", "m.Url.html", "m.URL-2.html", "index-2.html"]
+}
+
+test "a name that's too long for a file is cut" {
+  long = "a".repeat(200)
+  expect files("type {long}b  type {long}c") == ["index.html", "{long}.html", "{long}-2.html"]
+}
+
+test "links lead to pages, functions and parameters, and a broken one is only text" {
+  expect description(
+    "/// \{@link .T} \{@link T.g it} \{@link p} \{@link x}\nfn f(p)\ntype T \{ fn g() }",
+    "f",
+  )
+    == `<a href="./T.html"><code>T</code></a> <a href="./T.html#g">it</a> `
+      + `<a href="./index.html#f.p"><code>p</code></a> <code>x</code>`
+}
+
+test "an inherited link means what it meant to its author" {
+  source = `
+    module old {
+      fn help()
+      type Base {
+        /// {@link help} {@link a} {@link b}
+        fn f(a, b)
+      }
+    }
+    module new {
+      fn help()
+      type Child : old.Base { fn f(b) }
+    }
+    `
+  expect description(source, "new.Child.f")
+    == `<a href="./old.html#help"><code>help</code></a> `
+      + `<a href="./new.Child.html#f.b"><code>b</code></a> `
+      + `<a href="./old.Base.html#f.b"><code>b</code></a>`
+}
+
+test "a comment can't add markup" {
+  expect description("/// <i>& `<b>` \{@link f <u>} \{@link <s>}\nfn f()", "f")
+    == `&lt;i&gt;&amp; <code>&lt;b&gt;</code> <a href="./index.html#f">&lt;u&gt;</a> <code>&lt;s&gt;</code>`
+}
