@@ -1,0 +1,177 @@
+// Lays out the page of the top level, a module or a type.
+import markup
+import ./comments { Example }
+import ./entries { Passage }
+import ./library { Declaration, Id, Signature }
+import ./site { Site, parameter_anchor }
+
+const style: Html = embed "style.html"
+const top_title = "Reference"
+
+fn separated(items: [Html], separator: Str) -> Html {
+  var html: Html = ""
+  for at, item in items {
+    html.add(if at == 0 { item } else { "{separator}{item}" })
+  }
+
+  html
+}
+
+// Says where inherited text is from. For a parameter, `position` gives the name that it had there.
+fn origin(site: Site, author: Id, subject: Id, position: Int? = none) -> Html {
+  if author == subject { return "" }
+  source = site.link_to(author, "{site.library.full_name(author)}")
+  if position is some(at)
+      and site.parameter_name(author, at) is some(name)
+      and site.parameter_name(subject, at) != name {
+    return " <small>(from <code>{name}</code> in {source})</small>"
+  }
+
+  " <small>(from {source})</small>"
+}
+
+fn passage(site: Site, text: Passage?, subject: Id, position: Int? = none) -> Html {
+  found = text else return "<p><small>Not documented.</small></p>"
+  var html: Html = ""
+  for at, paragraph in found.paragraphs {
+    is_last = at == found.paragraphs.size - 1
+    note: Html = if is_last { origin(site, found.author, subject, position) } else { "" }
+    html.add("<p>{site.paragraph(paragraph, found.author, subject)}{note}</p>")
+  }
+
+  html
+}
+
+fn example(shown: Example) -> Html {
+  caption: Html = if shown.caption.is_empty() {
+    ""
+  } else {
+    "<figcaption>{shown.caption}</figcaption>"
+  }
+
+  "<figure>{caption}<pre><code>{shown.lines.join("\n")}</code></pre></figure>\n"
+}
+
+// These are never inherited, since they're written for one declaration and its names.
+fn examples_and_see_also(site: Site, id: Id) -> Html {
+  comment = site.library.declarations[id].comment else return ""
+  var html: Html = ""
+  if not comment.examples.is_empty() {
+    html.add("<h4>Examples</h4>\n{comment.examples.map(example)}")
+  }
+
+  if not comment.see_also.is_empty() {
+    links = comment.see_also.map(link => site.link(link, id, id))
+    html.add("<h4>See also</h4>\n<p>{separated(links, ", ")}</p>\n")
+  }
+
+  html
+}
+
+fn function_heading(site: Site, id: Id, signature: Signature) -> Html {
+  var parameters = List<Html>()
+  for parameter in signature.parameters {
+    colon = if parameter.type_parts.is_empty() { "" } else { ": " }
+    parameters.push("{parameter.name}{colon}{site.type_expression(parameter.type_parts, id)}")
+  }
+
+  var html: Html = "fn <b>{site.library.declarations[id].name}</b>({separated(parameters, ", ")})"
+  if signature.result_type is some(parts) { html.add(" -&gt; {site.type_expression(parts, id)}") }
+  "<h3><code>{html}</code></h3>\n"
+}
+
+fn function_section(site: Site, id: Id, signature: Signature) -> Html {
+  name = site.library.declarations[id].name
+  entry = entries.of(site.library, id)
+  var html: Html = "{function_heading(site, id, signature)}{passage(site, entry.description, id)}\n"
+  var rows = List<Html>()
+  for position, row in entry.parameters {
+    term: Html = "<dt id=\"{parameter_anchor(name, row.name)}\"><code>{row.name}</code></dt>"
+    rows.push("{term}<dd>{passage(site, row.passage, id, position)}</dd>\n")
+  }
+
+  if not rows.is_empty() { html.add("<h4>Parameters</h4>\n<dl>\n{rows}</dl>\n") }
+  if signature.result_type is not none {
+    html.add("<h4>Returns</h4>\n{passage(site, entry.returns, id)}\n")
+  }
+
+  "<section id=\"{name}\">\n{html}{examples_and_see_also(site, id)}</section>\n"
+}
+
+// A module or a type in a list, with the first paragraph of its description.
+fn summary(site: Site, id: Id, member: Declaration) -> Html {
+  var text: Html = ""
+  if member.comment is some(comment) and comment.description.first() is some(first) {
+    text = site.paragraph(first, id, id)
+  }
+
+  "<dt>{site.link_to(id, "<code>{member.name}</code>")}</dt><dd>{text}</dd>\n"
+}
+
+fn members(site: Site, scope: Declaration) -> Html {
+  var modules = List<Html>(), types = List<Html>(), functions = List<Html>()
+  for _, id in scope.members {
+    member = site.library.declarations[id]
+    match member.kind {
+      :module => modules.push(summary(site, id, member))
+      :type(_) => types.push(summary(site, id, member))
+      :function(signature) => functions.push(function_section(site, id, signature))
+    }
+  }
+
+  var html: Html = ""
+  if not modules.is_empty() { html.add("<h2>Modules</h2>\n<dl>\n{modules}</dl>\n") }
+  if not types.is_empty() { html.add("<h2>Types</h2>\n<dl>\n{types}</dl>\n") }
+  if not functions.is_empty() { html.add("<h2>Functions</h2>\n{functions}") }
+  html
+}
+
+fn breadcrumbs(site: Site, id: Id) -> Html {
+  links = site.library.outward(id)[1..].reversed().map(scope => {
+    name = if scope == site.library.top() {
+      top_title
+    } else {
+      site.library.declarations[scope].name[..]
+    }
+
+    site.link_to(scope, "{name}")
+  })
+
+  "<nav>{separated(links, " / ")}</nav>\n"
+}
+
+fn introduction(site: Site, id: Id) -> Html {
+  if id == site.library.top() { return "<h1>{top_title}</h1>\n" }
+  declaration = site.library.declarations[id]
+  var html = breadcrumbs(site, id)
+  html.add("<h1><span class=\"kind\">{declaration.kind.noun()}</span> {declaration.name}</h1>\n")
+  if declaration.kind is :type(parent_names) and not parent_names.is_empty() {
+    parents = parent_names.map(name => site.type_name(name, id))
+    html.add("<p>Inherits from <code>{separated(parents, ", ")}</code></p>\n")
+  }
+
+  if declaration.comment is some(comment) {
+    for paragraph in comment.description {
+      html.add("<p>{site.paragraph(paragraph, id, id)}</p>\n")
+    }
+  }
+
+  "{html}{examples_and_see_also(site, id)}"
+}
+
+pub fn page(site: Site, id: Id) -> Html {
+  title: Text = if id == site.library.top() { top_title } else { site.library.full_name(id) }
+  """
+    <!doctype html>
+    <html>
+    <head>
+    <meta charset="utf-8">
+    <meta name="viewport" content="width=device-width, initial-scale=1">
+    <title>{title}</title>
+    {style}</head>
+    <body>
+    {introduction(site, id)}{members(site, site.library.declarations[id])}</body>
+    </html>
+
+    """
+}
