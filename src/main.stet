@@ -1,23 +1,32 @@
 // The refdoc command. Only this module reads and writes files.
 import cli
 import io
+import ./pages
 import ./problems { Place, SourceError }
 import ./reference { Reference }
+import ./site { Site }
 
 // Builds reference pages from documentation comments, and checks those against their declarations.
 data Options { command: Command }
 
 type Command =
-  | check(files: Sources)  // print the warnings, and exit with 1 if there are any
+  | build(files: Sources, Build)  // write the pages, and print the warnings
+  | check(files: Sources)         // print the warnings, and exit with 1 if there are any
+
+data Build {
+  out: cli.File,  // the folder for the pages
+}
 
 type Sources = List<cli.File> where it.size > 0
 
 Options is cli.Cli { command as "COMMAND" }
+Build is cli.Cli { out as "-o --out FOLDER" }
 
 table Outcome | exit_code: u8 {
   success     | 0
   warnings    | 1
   bad_input   | 2
+  not_written | 3
 }
 
 // Ends the run with a message.
@@ -47,8 +56,40 @@ fn load(sources: Sources) -> Reference {
   loaded
 }
 
+// Only a source that's named like a page is compared with them, to save a lookup for every pair.
+fn refuse_to_overwrite(sources: Sources, site: Site, folder: Path) {
+  for source in sources {
+    if not source.text().lower_ascii().ends_with(".html") { continue }
+    for _, file in site.files {
+      if io.is_same_file(source.path(), "{folder}/{file}") {
+        fail Stop { outcome: :bad_input, message: "refdoc: a page would overwrite {source.text()}" }
+      }
+    }
+  }
+}
+
+fn build(sources: Sources, folder: Path) {
+  library = load(sources).library
+  site = Site(library)
+  {
+    refuse_to_overwrite(sources, site, folder)
+
+    // The pages can be built again, so they aren't worth a sync each.
+    io.make_folders(folder, durable: false)
+    for id, file in site.files {
+      io.save("{folder}/{file}", pages.page(site, id).text(), durable: false)
+    }
+  } catch io.Error(e) {
+    fail Stop { outcome: :not_written, message: "refdoc: the pages are incomplete: {e.unquoted()}" }
+  }
+}
+
 fn run(command: Command) -> Outcome {
   match command {
+    :build(sources, options) => {
+      build(sources, options.out.path())
+      :success
+    }
     :check(sources) => if load(sources).warnings.is_empty() { :success } else { :warnings }
   }
 }
