@@ -1,0 +1,163 @@
+// These tests go from a generated source all the way to its pages and warnings.
+import tasks
+import ./helpers { id_of }
+import ./pages
+import ./site { Site }
+
+// With so few names, the generated declarations often clash, shadow each other and form cycles.
+type Name = a | b | c
+type Slot = Int where 0 <= it <= 3
+
+// The function f, in one of the types T0 to T3.
+data Method {
+  declared: List<Name>,
+  has_result: Bool,
+  is_described: Bool,
+  tags: List<Name>,
+  has_returns: Bool,
+}
+
+data Class { parents: List<Slot>, method: Method? }
+
+fn distinct<T: Equal + Copy + Owned>(items: [T]) -> List<T> {
+  var kept = List<T>()
+  for item in items { kept.push_unique(item) }
+  kept
+}
+
+// Each text says where it was written, and then has `extra`.
+fn source_of(classes: [Class], extra: Str) -> Text {
+  var source = ""
+  for slot, class in classes {
+    parents = class.parents.map(parent => "T{parent}").join(", ")
+    source.add("type T{slot} {if parents.is_empty() { "" } else { ":" }} {parents} \{\n")
+    if class.method is some(method) {
+      if method.is_described { source.add("/// [T{slot}]{extra}\n") }
+      for at, name in method.tags { source.add("/// @param {name} [T{slot} tag {at}]{extra}\n") }
+      if method.has_returns { source.add("/// @returns [T{slot} result]{extra}\n") }
+      parameters = distinct(method.declared).map(name => name.name).join(", ")
+      source.add("fn f({parameters}){if method.has_result { " -> T0" } else { "" }}\n")
+    }
+
+    source.add("}\n")
+  }
+
+  source
+}
+
+// The model: follows every path through the parents, shortest first, until `says` has an answer.
+fn nearest(classes: [Class], start: Int, says: fn(Int, Method) -> Text?) -> Text {
+  var level: List<Int> = [start]
+  for _ in classes {
+    for slot in level {
+      if classes[slot].method is some(method) and says(slot, method) is some(text) { return text }
+    }
+
+    level = level.flat_map(slot => distinct(classes[slot].parents).map(parent => Int(parent)))
+  }
+
+  "Not documented."
+}
+
+// Returns what the page should say about f, in order.
+fn expected_texts(classes: [Class], start: Int, own: Method) -> List<Text> {
+  var texts = List<Text>()
+  texts.push(nearest(classes, start, (slot, method) => if method.is_described {
+    "[T{slot}]"
+  } else {
+    none
+  }))
+
+  for position, name in distinct(own.declared) {
+    texts.push(name.name)
+    texts.push(nearest(classes, start, (slot, method) => {
+      "[T{slot} tag {try method.tags.find(try distinct(method.declared).get(position))}]"
+    }))
+  }
+
+  if own.has_result {
+    texts.push(nearest(classes, start, (slot, method) => {
+      if method.has_result and method.has_returns { "[T{slot} result]" } else { none }
+    }))
+  }
+
+  texts
+}
+
+// Returns the text between each `opener` and the `closer` after it.
+fn between(html: Str, opener: Str, closer: Str) -> List<Text> {
+  html.split_text(opener)[1..].map(rest => "{rest.cut_text(closer).0}")
+}
+
+// Returns the paragraphs and the parameters' names in f's section, without the notes on
+// inheritance.
+fn shown_texts(html: Str) -> List<Text> {
+  section = between(html, "</h3>", "</section>")[0]
+  flat = section.replace("<p><small>", "<p>").replace("\"><code>", "<p>")
+  between(flat, "<p>", "<").map(text => "{text.trim()}")
+}
+
+test "pages say what a simple model of inheritance says" (classes: [Class; 4]) {
+  library = of([source_of(classes, "")]).library
+  for slot, class in classes {
+    method = class.method else continue
+    html = pages.page(Site(library), id_of(library, "T{slot}"))
+    expect shown_texts(html.text()) == expected_texts(classes, slot, method)
+  }
+}
+
+test "every stale tag is reported on its line, and no other" (classes: [Class; 4]) {
+  source = source_of(classes, "")
+  lines = source.lines()
+  var expected = List<Text>()
+  for slot, class in classes {
+    method = class.method else continue
+    for at, name in method.tags {
+      if not method.declared.has(name) or method.tags[..at].has(name) {
+        expected.push("/// @param {name} [T{slot} tag {at}]")
+      }
+    }
+
+    if method.has_returns and not method.has_result {
+      expected.push("/// @returns [T{slot} result]")
+    }
+  }
+
+  stale = of([source]).warnings.filter(warning => {
+    warning.problem is :unknown_parameter(_, _) | :repeated_tag(_) | :unexpected_result(_)
+  })
+
+  expect stale.map(warning => "{lines[warning.place.line - 1]}") == expected
+}
+
+fn expect_no_dead_links(library: Library) {
+  site = Site(library)
+  var addresses = Set<Text>(), links = List<Text>()
+  for id, file in site.files {
+    html = pages.page(site, id)
+    expect addresses.add("./{file}")
+    for anchor in between(html.text(), " id=\"", "\"") { expect addresses.add("./{file}#{anchor}") }
+    links.append(between(html.text(), " href=\"", "\""))
+  }
+
+  expect links.filter(link => not addresses.has(link)) == []
+}
+
+test "no link on a page is dead" (classes: [Class; 4]) {
+  links = " \{@link a} \{@link b} \{@link c} \{@link f} \{@link T1.f} \{@link .T2}"
+  expect_no_dead_links(of([source_of(classes, links), "fn a(b)  module b"]).library)
+}
+
+const sample: [u8] = embed "../example/shapes.api"
+
+test "a damaged source is refused or has sound pages" (position: u16, new_byte: u8?) {
+  var input = copy sample
+  index = Int(position) % input.size
+  if new_byte is some(byte) { input[index] = byte } else { input.truncate(index) }
+  text = input.utf8_lossy()
+  library = tasks.isolated(limits: tasks.Limits { cpu: :total(1s), memory: 1 << 28 }, () => {
+    of([text]).library catch _ { Library() }
+  })
+
+  expect_no_dead_links(library)
+}
