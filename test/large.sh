@@ -1,0 +1,57 @@
+#!/bin/sh
+# Builds the pages of a large library, and of sources that are extreme in one direction each.
+set -e
+set -u
+
+# Builds NAME.api, and checks how many pages and warnings that makes.
+expect_build() {
+  "$PROGRAM" build "$1.api" --out "$1" 2> warnings
+  counts="$(ls "$1" | wc -l | tr -d ' ') $(wc -l < warnings | tr -d ' ')"
+  [ "$counts" = "$2 $3" ] || { echo "$1: expected $2 pages and $3 warnings, but got $counts"; exit 1; }
+}
+
+# 100,000 functions, of which nine in ten inherit everything.
+awk 'BEGIN {
+  for (t = 0; t < 2000; t++) {
+    print "type T" t (t % 10 ? " : T" (t - 1) : "") " {"
+    for (f = 0; f < 50; f++) {
+      if (t % 10 == 0) print "/// Like {@link f0}.\n/// @param a" t " first\n/// @returns a {@link T0}"
+      print "fn f" f "(a" t ": T1) -> T0"
+    }
+    print "}"
+  }
+}' > wide.api
+expect_build wide 2001 0
+grep -qF 'from <code>a1990</code>' wide/T1999.html
+
+awk 'BEGIN {
+  print "type T0 {\n/// From the root, like {@link T0}.\nfn f() }"
+  for (t = 1; t < 2000; t++) print "type T" t " : T" (t - 1) " { fn f() }"
+}' > ancestors.api
+expect_build ancestors 2001 0
+grep -qF 'From the root' ancestors/T1999.html
+
+awk 'BEGIN {
+  for (m = 0; m < 300; m++) print "/// {@link top}\nmodule m {"
+  for (m = 0; m < 300; m++) print "}"
+  print "type top"
+}' > modules.api
+expect_build modules 302 0
+
+awk 'BEGIN {
+  for (p = 0; p < 5000; p++) print "/// @param p" p " like {@link p" p "}"
+  printf "fn f("
+  for (p = 0; p < 5000; p++) printf "p%d, ", p
+  printf "deep: "
+  for (d = 0; d < 100000; d++) printf "L<"
+  printf "T"
+  for (d = 0; d < 100000; d++) printf ">"
+  print ")"
+}' > signature.api
+expect_build signature 1 2
+
+awk 'BEGIN {
+  for (l = 0; l < 100000; l++) print "/// {@link f} `code` { {@link unclosed"
+  print "fn f()"
+}' > comment.api
+expect_build comment 1 100000
