@@ -20,3 +20,22 @@
    even when the text is inherited. No link on a page is dead.
 6. If a comment no longer matches its function, I'm told the file and the line.
 7. Nothing in a comment can become markup or a script on a page.
+
+## Other rules
+- Names are ASCII letters, digits and underscores. No word is reserved, so `type` can be a parameter.
+- There are no overloads. A name that's declared twice in a scope or a parameter list is an error.
+- The first error ends the run, and no warnings are printed with it.
+- A blank line between a comment and a declaration detaches the comment. Four slashes are a plain
+  comment.
+- `@return` means `@returns`. Of repeated tags, or of several comments on a module, the first is used.
+- A tag with no text counts as a gap, and a tag that doesn't match its function is neither shown nor
+  inherited.
+- A function with no documentation at all gets one warning. A module or a type needs no comment.
+- A type in a signature needn't be declared. It's a link if it is.
+- Members are listed in the order they were declared, and a type's page has only the functions that
+  it declares itself.
+- A page's file is its full name, cut to 200 bytes, with `-2`, `-3` and so on if an earlier page has
+  that name in any case.
+- `build` replaces each page whole and removes nothing, so the page of a deleted type stays in the
+  folder, with nothing linking to it from the new pages. It refuses to overwrite a source whose name
+  ends in `.html`.

@@ -26,6 +26,11 @@ printf '/// Stops.\n/// @param now gone\nfn stop()\n' > stale.api
 expect_exit 1 "$PROGRAM" check stale.api
 expect_text err 'stale.api:2: warning: stop has no parameter named now'
 
+expect_exit 0 "$PROGRAM" build good.api stale.api --out docs
+expect_text err 'stop has no parameter named now'
+expect_text docs/index.html '<p>Waits.</p>'
+expect_exit 3 "$PROGRAM" build good.api --out stale.api
+
 expect_exit 2 "$PROGRAM" check missing.api
 expect_text err 'no such file or folder'
 
