@@ -8,7 +8,27 @@ const shortest_fence = 3
 // What a line looks like, taken alone. A fence is `bare` if there's no caption after its backticks.
 type Look = blank | text | tag | fence(backticks: Int, bare: Bool)
 
+// Whether a text begins with this many backticks, and has no others.
+spec fn has_leading_backticks(text: [u8], count: Int) -> Bool {
+  0 <= count <= text.size and every at in 0..text.size { (text[at] == '`') == (at < count) }
+}
+
 fn look(line: Str) -> Look {
+  spec trimmed = line.trim().bytes
+
+  // A fence is three or more backticks, and then a caption that has none.
+  claim if result is :fence(count, bare) {
+    count >= 3 and has_leading_backticks(trimmed, count) and bare == (count == trimmed.size)
+  }
+
+  claim every count in 3..=trimmed.size {
+    if has_leading_backticks(trimmed, count) { result is :fence(_, _) }
+  }
+
+  // A tag begins with an at sign and a letter.
+  claim (result == :tag) == (trimmed.size >= 2 and trimmed[0] == '@' and trimmed[1].is_letter())
+  claim (result == :blank) == trimmed.is_empty()
+
   text = line.trim()
   caption = text.trim_start_chars("`")
   backticks = text.size - caption.size
@@ -29,11 +49,16 @@ fn Look.closes(self, opening: Int) -> Bool {
   self is :fence(backticks, true) and backticks >= opening
 }
 
+// A closing fence has no caption, and is at least as long as the opening one.
+spec fn is_closing(line: Look, opening: Int) -> Bool {
+  line is :fence(size, true) and size >= opening
+}
+
 // The size of the fence that's still open after these lines.
 spec fn open_fence(looks: [Look]) -> Int? {
   last = looks.last() else return none
   match open_fence(looks[..looks.size - 1]) {
-    some(opening) => if last is :fence(size, true) and size >= opening { none } else { opening }
+    some(opening) => if is_closing(last, opening) { none } else { opening }
     none => if last is :fence(backticks, _) { backticks } else { none }
   }
 }
@@ -50,6 +75,25 @@ fn assign(looks: [Look]) -> List<Role> {
   claim every at in 1..looks.size {
     if result[at - 1] is :opens_example | :in_example and looks[at] is not :fence(_, _) {
       result[at] == :in_example
+    }
+  }
+
+  // Outside an example, any fence opens one, and the other lines are what they look like.
+  claim every at in 0..looks.size {
+    if open_fence(looks[..at]) is none {
+      match looks[at] {
+        :fence(_, _) => result[at] == :opens_example
+        :blank => result[at] == :blank
+        :text => result[at] == :text
+        :tag => result[at] == :tag
+      }
+    }
+  }
+
+  // Inside one, a closing fence is classed as one, and any other fence stays in the example.
+  claim every at in 0..looks.size {
+    if open_fence(looks[..at]) is some(opening) {
+      result[at] == if is_closing(looks[at], opening) { :closes_example } else { :in_example }
     }
   }
 
@@ -76,4 +120,54 @@ fn assign(looks: [Look]) -> List<Role> {
   roles
 }
 
-pub fn of(lines: [CommentLine]) -> List<Role> { assign(lines.map(line => look(line.text))) }
+// An example that opens at `start` is still open at `end`, unless a line between them closes it.
+proof fn stays_open(looks: [Look], start: Int, end: Int) {
+  require 0 <= start < end <= looks.size
+  claim if open_fence(looks[..start + 1]) is some(opening)
+      and (every inside in start + 1..end { not is_closing(looks[inside], opening) }) {
+    open_fence(looks[..end]) == opening
+  }
+
+  decreases end
+
+  if end > start + 1 { stays_open(looks, start, end - 1) }
+}
+
+pub fn of(lines: [CommentLine]) -> List<Role> {
+  spec seen = lines.map(line => look(line.text))
+  claim result.size == lines.size
+
+  // Whatever follows an opening fence is in its example, up to the first fence that closes it.
+  claim every start in 0..lines.size {
+    if result[start] == :opens_example {
+      seen[start] is :fence(opening, _) and every at in start + 1..lines.size {
+        if (every inside in start + 1..at { not is_closing(seen[inside], opening) }) {
+          result[at] == if is_closing(seen[at], opening) { :closes_example } else { :in_example }
+        }
+      }
+    }
+  } by {
+    prove every at in start + 1..lines.size {
+      if open_fence(seen[..start + 1]) is some(opening)
+          and (every inside in start + 1..at { not is_closing(seen[inside], opening) }) {
+        open_fence(seen[..at]) == opening
+      }
+    } by {
+      stays_open(seen, start, at)
+    }
+  }
+
+  // Every other line is what it looks like, and a fence among them opens an example.
+  claim every at in 0..lines.size {
+    if at == 0 or result[at - 1] is not :opens_example | :in_example {
+      match seen[at] {
+        :blank => result[at] == :blank
+        :text => result[at] == :text
+        :tag => result[at] == :tag
+        :fence(_, _) => result[at] == :opens_example
+      }
+    }
+  }
+
+  assign(lines.map(line => look(line.text)))
+}
