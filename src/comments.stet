@@ -25,6 +25,12 @@ pub fn Comment.links(self) -> List<Link> {
 
 // Adds a tag with all of its lines, or returns the reason for leaving it out.
 fn Comment.add_tag(edit self, text: Str, place: Place, edit warnings: List<Warning>) -> Problem? {
+  // The only tag that's added is the one at `place`.
+  claim every name, tag in @parameters { tag.place == place or (old @parameters).get(name) == tag }
+  claim if @returns is some(tag) { tag.place == place or old @returns == tag }
+  claim every link in @see_also { link.place == place or (old @see_also).has(link) }
+  claim @examples == old @examples
+
   (tag, rest) = prose.first_word(text)
   match tag {
     "@param" => {
@@ -71,10 +77,61 @@ fn joined(lines: [CommentLine]) -> Text {
   text
 }
 
+spec fn is_tag_line(place: Place, lines: [CommentLine], line_roles: [Role]) -> Bool {
+  any at, line in lines { line.place == place and line_roles.get(at) == :tag }
+}
+
+// Whether each @param, @returns and @see in a comment starts on a line that's classed as a tag.
+spec fn has_only_real_tags(comment: Comment, lines: [CommentLine], line_roles: [Role]) -> Bool {
+  (every _, tag in comment.parameters { is_tag_line(tag.place, lines, line_roles) })
+    and (if comment.returns is some(tag) { is_tag_line(tag.place, lines, line_roles) })
+    and (every link in comment.see_also { is_tag_line(link.place, lines, line_roles) })
+}
+
+// Whether an example holds just the lines that are classed as inside the fence at `start`.
+spec fn is_example_at(
+  example: Example,
+  lines: [CommentLine],
+  line_roles: [Role],
+  start: Int,
+) -> Bool {
+  end = start + 1 + example.lines.size
+  0 <= start
+    and end <= lines.size
+    and lines.size == line_roles.size
+    and (every at in start + 1..end {
+      line_roles[at] == :in_example and example.lines[at - start - 1] == lines[at].text
+    })
+    and (end == lines.size or line_roles[end] != :in_example)
+}
+
 pub fn parse(lines: [CommentLine], edit warnings: List<Warning>) -> Comment {
+  spec classed = roles.of(lines)
+
+  // Only a line that's classed as a tag starts one, so no line of an example does.
+  claim has_only_real_tags(result, lines, classed)
+
+  // Each opening fence gives one example, in order, which has its lines just as they were written.
+  claim result.examples.size == classed.count_of(:opens_example)
+  claim every at in 0..lines.size {
+    if classed[at] == :opens_example {
+      result.examples.get(classed[..at].count_of(:opens_example)) is some(example)
+        and is_example_at(example, lines, classed, at)
+    }
+  }
+
   line_roles = roles.of(lines)
   var comment = Comment {}
   for at, line in lines {
+    invariant has_only_real_tags(comment, lines, classed)
+    invariant comment.examples.size == classed[..at].count_of(:opens_example)
+    invariant every start in 0..at {
+      if classed[start] == :opens_example {
+        comment.examples.get(classed[..start].count_of(:opens_example)) is some(example)
+          and is_example_at(example, lines, classed, start)
+      }
+    }
+
     place = line.place
     match line_roles[at] {
       :text if at == 0 or line_roles[at - 1] is :blank | :closes_example => {
@@ -82,6 +139,7 @@ pub fn parse(lines: [CommentLine], edit warnings: List<Warning>) -> Comment {
         comment.description.push(prose.parse(text, place, edit warnings))
       }
       :tag => {
+        prove is_tag_line(place, lines, classed)
         text = joined(lines[at..end_of_run(line_roles, at + 1, :text)])
         if comment.add_tag(text, place, edit warnings) is some(problem) {
           warnings.push(Warning { place, problem })
