@@ -1,4 +1,6 @@
 // All the declarations of all the sources, as a tree of scopes.
+part proofs/library
+
 import ./comments { Comment }
 import ./problems { Place }
 
@@ -93,18 +95,84 @@ pub fn Library.outward(self, from: Id) -> List<Id> {
   scopes
 }
 
+spec fn Library.parents_of(self, id: Id) -> [Id] {
+  if @declarations.get(Int(id)) is some(found) { found.parents } else { [] }
+}
+
+// Whether going to a parent at most this many times can lead from `from` to `ancestor`.
+spec fn Library.reaches(self, from: Id, ancestor: Id, steps: Int) -> Bool {
+  decreases steps
+
+  if steps <= 0 { return ancestor == from }
+  ancestor == from or any child: Id {
+    @parents_of(child).has(ancestor) and @reaches(from, child, steps - 1)
+  }
+}
+
+// `known`, and then each of `ids` that's new.
+spec fn with_new(known: [Id], ids: [Id]) -> [Id] {
+  last = ids.last() else return known
+  before = with_new(known, ids[..ids.size - 1])
+  if before.has(last) { before } else { before + [last] }
+}
+
+// `from`, and then the parents of each of `children` as it lists them, without repeats.
+spec fn Library.listed_by(self, from: Id, children: [Id]) -> [Id] {
+  last = children.last() else return [from]
+  with_new(@listed_by(from, children[..children.size - 1]), @parents_of(last))
+}
+
 // Returns the declaration and then its ancestors, nearest first. Of those that are equally near,
 // the one that's listed first comes first. Each comes once, even if the parents form a cycle.
 pub fn Library.lineage(self, from: Id) -> List<Id> {
+  claim result.first() == from
+  claim every later in 0..result.size {
+    every earlier in 0..later { result[earlier] != result[later] }
+  }
+
+  // It has only ancestors, and has all of them.
+  claim every at, id in result { @reaches(from, id, at) }
+  claim every id: Id, steps: Size {
+    if @reaches(from, id, steps) { result.has(id) }
+  }
+
+  // None comes before one that's nearer.
+  claim every later in 0..result.size {
+    every earlier in 0..later {
+      every steps: Size {
+        if @reaches(from, result[later], steps) { @reaches(from, result[earlier], steps) }
+      }
+    }
+  }
+
+  // Ties go to the parents of the earlier type, and then to the parent that's listed first.
+  claim result == @listed_by(from, result)
+
   var found: List<Id> = [from], seen = Set.of([from]), at = 0
+  spec var depths: [Int] = [0]
   while at < found.size {
-    for parent in @declarations[found[at]].parents {
-      if seen.add(parent) { found.push(parent) }
+    invariant @has_searched(from, found, depths, at) and found == @listed_by(from, found[..at])
+    invariant every id: Id { seen.has(id) == found.has(id) }
+
+    spec before = found
+    spec parents = @parents_of(found[at])
+    for position, parent in @declarations[found[at]].parents {
+      invariant @has_searched(from, found, depths, at) and before.is_prefix_of(found)
+      invariant found == with_new(before, parents[..position])
+      invariant every id: Id { seen.has(id) == found.has(id) }
+      invariant every id in parents[..position] { has_within(found, depths, id, depths[at] + 1) }
+
+      if seen.add(parent) {
+        prove parents.has(parent) and @reaches(from, parent, depths[at] + 1)
+        found.push(parent)
+        spec depths = depths + [depths[at] + 1]
+      }
     }
 
     at += 1
   }
 
+  proof search_is_nearest_first(self, from, found, depths)
   found
 }
 
