@@ -55,7 +55,24 @@ pub data Declaration {
 }
 
 // The first declaration is the top level: a module with no name, which all the sources share.
-pub data Library { declarations: List<Declaration> }
+pub type Library { pub readonly declarations: List<Declaration> }
+  claim @declarations.size > 0 and @declarations[0].scope is none
+  // Each other declaration is what its name means in its scope, so none is lost or replaced.
+  claim every at in 1..@declarations.size {
+    @declarations[at].scope is some(outer)
+      and Int(outer) < at
+      and @declarations[outer].members.get(@declarations[at].name) is some(id)
+      and Int(id) == at
+  }
+  // A scope's member was declared in that scope, with that name.
+  claim every at, declaration in @declarations {
+    every name, id in declaration.members {
+      @declarations.get(Int(id)) is some(member)
+        and member.name == name
+        and member.scope is some(outer)
+        and Int(outer) == at
+    }
+  }
 
 pub fn Library.new() -> Library {
   top = Declaration { name: "", kind: :module, place: Place { file: 0, line: 1 }, scope: none }
@@ -76,9 +93,17 @@ pub fn Library.declare(edit self, scope: Id, name: Str, take kind: Kind, place: 
   id
 }
 
+pub fn Library.set_comment(edit self, id: Id, take comment: Comment) {
+  @declarations[id].comment = comment
+}
+
+pub fn Library.set_parents(edit self, id: Id, take parents: List<Id>) {
+  @declarations[id].parents = parents
+}
+
 // Returns the declaration and then the scopes around it, from the innermost to the top level.
 pub fn Library.outward(self, from: Id) -> List<Id> {
-  claim result.first() == from
+  claim result.first() == from and result.last() == @top()
   claim every at in 0..result.size { @declarations[result[at]].scope == result.get(at + 1) }
 
   var scopes: List<Id> = [from], current = from

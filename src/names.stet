@@ -78,7 +78,7 @@ fn parents_of(library: Library, id: Id, edit warnings: List<Warning>) -> List<Id
 pub fn connect_parents(edit library: Library, edit warnings: List<Warning>) {
   for index in 0..library.declarations.size {
     id = Id.at(library.declarations, index)
-    library.declarations[id].parents = parents_of(library, id, edit warnings)
+    library.set_parents(id, parents_of(library, id, edit warnings))
   }
 
   for id: Id, each in library.declarations {

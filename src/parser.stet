@@ -92,7 +92,7 @@ fn Cursor.heading(edit self, is_in_type: Bool) -> (Text, Kind) {
 
 fn attach(edit library: Library, id: Id, lines: [CommentLine], edit warnings: List<Warning>) {
   if library.declarations[id].comment is none {
-    library.declarations[id].comment = comments.parse(lines, edit warnings)
+    library.set_comment(id, comments.parse(lines, edit warnings))
   } else {
     problem = Problem.repeated_module_comment(library.full_name(id))
     warnings.push(Warning { place: lines[0].place, problem })
