@@ -66,7 +66,21 @@ fn parameter(line: [Function], position: Int) -> Passage? {
   (try line.first_where(each => each.parameter(position) is not none)).parameter(position)
 }
 
+// What a function's comment says about its result. A tag counts only if there is a result.
+spec fn written_for_result(function: Function) -> Paragraph? {
+  if function.signature.result_type is none { none } else { function.comment.returns?.text }
+}
+
 fn returns(line: [Function]) -> Passage? {
+  claim (result is none) == (every each in line { written_for_result(each) is none })
+
+  claim every at in 0..line.size {
+    if written_for_result(line[at]) is some(text)
+        and (every nearer in 0..at { written_for_result(line[nearer]) is none }) {
+      result is some(found) and found.author == line[at].id and found.paragraphs == [text]
+    }
+  }
+
   (try line.first_where(each => each.returns() is not none)).returns()
 }
 
@@ -83,6 +97,7 @@ fn merge(line: [Function]) -> Entry {
   // Each part has the text that's found for it.
   claim result.description == description(line)
   claim every at, row in result.parameters { row.passage == parameter(line, at) }
+  claim result.returns == if line[0].signature.result_type is none { none } else { returns(line) }
 
   // What a function's own comment says is never replaced, whatever its ancestors say.
   claim if not line[0].comment.description.is_empty() {
@@ -111,14 +126,120 @@ fn merge(line: [Function]) -> Entry {
 
 const no_comment = Comment {}
 
-pub fn of(library: Library, function: Id) -> Entry {
+// The functions with this name that are declared in these types, in the same order.
+spec fn namesakes(library: Library, owners: [Id], name: Text) -> [Id] {
+  owners.filter_map(owner => library.declarations.get(Int(owner))?.members.get(name))
+}
+
+// The functions of this one's name in its type, and then in that type's ancestors, nearest first.
+spec fn authors_for(library: Library, function: Id) -> [Id] {
+  declaration = library.declarations.get(Int(function)) else return []
+  scope = declaration.scope else return []
+  namesakes(library, library.lineage(scope), declaration.name)
+}
+
+// Whether this has the signature and the comment that the library has for it.
+spec fn is_as_declared(function: Function, library: Library) -> Bool {
+  library.declarations.get(Int(function.id)) is some(declaration)
+    and declaration.kind is :function(signature)
+    and identical(function.signature, signature)
+    and identical(function.comment, declaration.comment else no_comment)
+}
+
+// Returns the function and then those that it overrides, nearest first.
+fn line_of(library: Library, function: Id) -> List<Function> {
+  claim result.first()?.id == function
+  claim result.map(each => each.id) == authors_for(library, function)
+  claim every each in result { is_as_declared(each, library) }
+
   declaration = library.declarations[function]
   scope = declaration.scope else panic("a function is in a scope")
+  owners = library.lineage(scope)
   var line = List<Function>()
-  for owner in library.lineage(scope) {
+  for at, owner in owners {
+    invariant line.map(each => each.id) == namesakes(library, owners[..at], declaration.name)
+    invariant if at > 0 { line.first()?.id == function }
+    invariant every each in line { is_as_declared(each, library) }
+
     id = library.declarations[owner].members.get(declaration.name) else continue
     :function(signature) = library.declarations[id].kind else panic("a type has only functions")
     line.push(Function { id, signature, comment: library.declarations[id].comment else no_comment })
+  }
+
+  line
+}
+
+spec type Part = description | parameter(position: Int) | result
+
+// What the comment above a function says about one part of it. That's empty if it has a gap there.
+spec fn said_by(library: Library, author: Id, part: Part) -> [Paragraph] {
+  declaration = library.declarations.get(Int(author)) else return []
+  :function(signature) = declaration.kind else return []
+  comment = declaration.comment else return []
+  match part {
+    :description => comment.description
+    :parameter(position) => {
+      declared = signature.parameters.get(position) else return []
+      if comment.parameters.get(declared.name) is some(tag) { [tag.text] } else { [] }
+    }
+    :result => if signature.result_type is not none and comment.returns is some(tag) {
+      [tag.text]
+    } else {
+      []
+    }
+  }
+}
+
+// Whether a passage is all that's said by the first of `authors` that says anything about the part.
+spec fn is_from_first(passage: Passage?, library: Library, authors: [Id], part: Part) -> Bool {
+  match authors.first_where(author => not said_by(library, author, part).is_empty()) {
+    some(first) => passage is some(found)
+      and found.author == first
+      and found.paragraphs == said_by(library, first, part)
+    none => passage is none
+  }
+}
+
+// Whether a passage is the function's own text for the part, if it has any.
+spec fn keeps_own(passage: Passage?, library: Library, function: Id, part: Part) -> Bool {
+  own = said_by(library, function, part)
+  own.is_empty()
+    or (passage is some(found) and found.author == function and found.paragraphs == own)
+}
+
+pub fn of(library: Library, function: Id) -> Entry {
+  spec declaration = library.declarations[function]
+
+  // The rows are the function's own parameters, in declaration order.
+  claim declaration.kind is :function(signature)
+    and result.parameters.map(row => row.name) == signature.parameters.map(each => each.name)
+
+  // What its own comment says is never replaced.
+  claim keeps_own(result.description, library, function, :description)
+  claim every at, row in result.parameters {
+    keeps_own(row.passage, library, function, :parameter(at))
+  }
+
+  claim keeps_own(result.returns, library, function, :result)
+
+  // Each part is from the function itself, or else from the nearest ancestor that has it.
+  spec authors = authors_for(library, function)
+  claim is_from_first(result.description, library, authors, :description)
+  claim every at, row in result.parameters {
+    is_from_first(row.passage, library, authors, :parameter(at))
+  }
+
+  claim if declaration.kind is :function(signature) and signature.result_type is not none {
+    is_from_first(result.returns, library, authors, :result)
+  } else {
+    result.returns is none
+  }
+
+  line = line_of(library, function)
+  prove every at, each in line {
+    authors[at] == each.id
+      and said_by(library, each.id, :result)
+        == if written_for_result(each) is some(text) { [text] } else { [] }
   }
 
   merge(line)
