@@ -5,9 +5,44 @@ import ./library { Id, Library, Signature }
 import ./names
 import ./problems { Problem, Warning }
 
+// Whether each of these is the name of a parameter, and they're in the order of the declaration.
+spec fn are_declared_in_order(tags: [Text], signature: Signature) -> Bool {
+  (every name in tags { signature.position_of(name) is not none }) and every at in 1..tags.size {
+    signature.position_of(tags[at - 1]) is some(earlier)
+      and signature.position_of(tags[at]) is some(later)
+      and earlier <= later
+  }
+}
+
 fn stale_tags(comment: Comment, signature: Signature, function: Str) -> List<Warning> {
+  // There's a warning exactly when the tags don't match the function.
+  claim result.is_empty()
+    == (are_declared_in_order(comment.parameters.keys(), signature)
+      and (comment.returns is none or signature.result_type is not none))
+
+  // A tag for a parameter or a result that isn't there is reported at its own place.
+  claim every name, tag in comment.parameters {
+    if (every parameter in signature.parameters { parameter.name != name }) {
+      result.has(Warning { place: tag.place, problem: :unknown_parameter(name, function) })
+    }
+  }
+
+  claim if comment.returns is some(tag) and signature.result_type is none {
+    result.has(Warning { place: tag.place, problem: :unexpected_result(function) })
+  }
+
   var warnings = List<Warning>(), previous: Int? = none
+  spec tags = comment.parameters.keys()
+  spec var done = 0
   for name, tag in comment.parameters {
+    invariant 0 <= done <= tags.size and _rest.size() == tags.size - done
+    invariant warnings.is_empty() == are_declared_in_order(tags[..done], signature)
+    invariant if warnings.is_empty() {
+      previous == if done == 0 { none } else { signature.position_of(tags[done - 1]) }
+    }
+
+    prove name == tags[done]
+    spec done += 1
     position = signature.position_of(name) else {
       warnings.push(Warning { place: tag.place, problem: :unknown_parameter(name, function) })
       continue
@@ -41,12 +76,34 @@ fn misplaced_tags(comment: Comment, name: Str) -> List<Warning> {
 }
 
 fn broken_links(library: Library, author: Id, comment: Comment) -> List<Warning> {
+  // Each link that leads nowhere is reported at its own place, and no other link is.
+  claim every link in comment.links() {
+    result.has(Warning { place: link.place, problem: :unresolved_link(link.name) })
+      == (names.resolve(library, author, link.name) is none)
+  }
+
   broken = comment.links().filter(link => names.resolve(library, author, link.name) is none)
   broken.map(link => Warning { place: link.place, problem: :unresolved_link(link.name) })
 }
 
 // Returns what's still missing after inheritance. If everything is, that's just one problem.
 fn gaps(entry: Entry, signature: Signature, function: Str) -> List<Problem> {
+  // Nothing is reported exactly when nothing is missing.
+  claim result.is_empty()
+    == (entry.description is not none
+      and (every row in entry.parameters { row.passage is not none })
+      and (signature.result_type is none or entry.returns is not none))
+
+  // Each gap is named, unless the whole function is reported.
+  claim if result != [:undocumented(function)] {
+    result.has(:missing_description(function)) == (entry.description is none)
+      and result.has(:missing_result(function))
+        == (signature.result_type is not none and entry.returns is none)
+      and every row in entry.parameters {
+        if row.passage is none { result.has(:missing_parameter(row.name, function)) }
+      }
+  }
+
   if entry.description is none
       and entry.returns is none
       and entry.parameters.all(row => row.passage is none) {
@@ -66,25 +123,53 @@ fn gaps(entry: Entry, signature: Signature, function: Str) -> List<Problem> {
   found
 }
 
-pub fn warnings(library: Library) -> List<Warning> {
-  var found = List<Warning>()
-  for id: Id, declaration in library.declarations {
-    name = library.full_name(id)
-    if declaration.comment is some(comment) {
-      found.append(match declaration.kind {
-        :function(signature) => stale_tags(comment, signature, name)
-        :module | :type(_) => misplaced_tags(comment, name)
-      })
+fn warnings_about(library: Library, id: Id) -> List<Warning> {
+  spec declared = library.declarations[id]
+  spec full_name = library.full_name(id)
 
-      found.append(broken_links(library, id, comment))
-    }
+  // Every comment's links are checked, and so are a function's tags.
+  claim if declared.comment is some(comment) {
+    every each in broken_links(library, id, comment) { result.has(each) }
+  }
 
-    if declaration.kind is :function(signature) {
-      for problem in gaps(entries.of(library, id), signature, name) {
-        found.push(Warning { place: declaration.place, problem })
-      }
+  claim if declared.comment is some(comment) and declared.kind is :function(signature) {
+    every each in stale_tags(comment, signature, full_name) { result.has(each) }
+  }
+
+  // A gap is reported at the function, whether or not it has a comment.
+  claim if declared.kind is :function(signature) {
+    every problem in gaps(entries.of(library, id), signature, full_name) {
+      result.has(Warning { place: declared.place, problem })
     }
   }
 
+  declaration = library.declarations[id]
+  name = library.full_name(id)
+  var found = List<Warning>()
+  if declaration.comment is some(comment) {
+    found.append(match declaration.kind {
+      :function(signature) => stale_tags(comment, signature, name)
+      :module | :type(_) => misplaced_tags(comment, name)
+    })
+
+    found.append(broken_links(library, id, comment))
+  }
+
+  if declaration.kind is :function(signature) {
+    missing = gaps(entries.of(library, id), signature, name)
+    found.append(missing.map(problem => Warning { place: declaration.place, problem }))
+  }
+
+  found
+}
+
+pub fn warnings(library: Library) -> List<Warning> {
+  // No declaration is passed over.
+  claim every id: Id, _ in library.declarations {
+    every each in warnings_about(library, id) { result.has(each) }
+  }
+
+  var found = List<Warning>()
+  for id: Id, _ in library.declarations { found.append(warnings_about(library, id)) }
   found
 }

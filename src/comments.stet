@@ -17,7 +17,19 @@ pub data Comment {
   examples: List<Example> = [],
 }
 
+spec fn has_links_of(links: [Link], paragraph: Paragraph) -> Bool {
+  every span in paragraph.spans {
+    if span is :link(link) { links.has(link) }
+  }
+}
+
 pub fn Comment.links(self) -> List<Link> {
+  // No link is left out, wherever it is in the comment.
+  claim every paragraph in @description { has_links_of(result, paragraph) }
+  claim every _, tag in @parameters { has_links_of(result, tag.text) }
+  claim if @returns is some(tag) { has_links_of(result, tag.text) }
+  claim every link in @see_also { result.has(link) }
+
   var paragraphs = @description + @parameters.map((_, tag) => tag.text)
   if @returns is some(tag) { paragraphs.push(tag.text) }
   paragraphs.flat_map(paragraph => paragraph.links()) + @see_also

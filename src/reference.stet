@@ -9,6 +9,11 @@ import ./problems { Warning }
 pub data Reference { library: Library, warnings: List<Warning> }
 
 pub fn of(sources: [Text]) -> Reference {
+  // The checks run on the finished library, and none of their warnings is lost.
+  claim if succeeds {
+    every each in checks.warnings(result.library) { result.warnings.has(each) }
+  }
+
   var library = Library(), warnings = List<Warning>()
   for file, source in sources { parser.add_source(edit library, source, file, edit warnings) }
   names.connect_parents(edit library, edit warnings)
