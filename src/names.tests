@@ -1,5 +1,7 @@
 import ./helpers { id_of, warnings_in }
+import ./model
 import ./reference
+import ./sketches { Scale, few_names }
 
 const nested = `
   fn x()
@@ -18,7 +20,11 @@ const nested = `
 
 fn target(author: Str, name: Str) -> Text {
   library = reference.of([nested]).library
-  match resolve(library, id_of(library, author), name) {
+  target_in(library, id_of(library, author), name)
+}
+
+fn target_in(library: Library, author: Id, name: Str) -> Text {
+  match resolve(library, author, name) {
     some(:declaration(id)) => library.full_name(id)
     some(:parameter(position)) => "parameter {position}"
     none => "nothing"
@@ -79,4 +85,21 @@ test "ancestors come nearest first, and once each" {
   library = reference.of(["type A\ntype B : A\ntype C : A\ntype D : B, C"]).library
   expect library.lineage(id_of(library, "D")).map(id => library.full_name(id))
     == ["D", "B", "C", "A"]
+}
+
+test "a name means what the model says, from every declaration" (seed: u64, scale: Scale) {
+  sketch = sketches.generate(seed, scale)
+  library = reference.of(sketch.sources()).library
+  for author in sketch.items {
+    id = id_of(library, author.full_name())
+    for name in few_names + author.notes.map(note => note.link) {
+      expected: Text = match model.meaning(sketch, author, name) {
+        some(:item(item)) => item.full_name()
+        some(:parameter(position)) => "parameter {position}"
+        none => "nothing"
+      }
+
+      expect target_in(library, id, name) == expected
+    }
+  }
 }

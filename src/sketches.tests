@@ -1,0 +1,152 @@
+// Generates libraries in several files, and remembers what it wrote and where. It uses none of the
+// program's code, so that model.tests can work out the right answers from a Sketch alone.
+import random { Rng }
+
+// With so few names, declarations often shadow and override each other.
+pub const few_names: List<Text> = ["a", "b", "c", "d"]
+
+pub data Spot { file: Int, line: Int }
+
+pub type Subject = description | parameter(Text) | returns | see
+
+// A paragraph or a tag. Its `words` are unlike any other note's, and are followed by a link.
+pub data Note { subject: Subject, words: Text, link: Text, spot: Spot, link_spot: Spot }
+
+pub type Form = module | type | function
+
+pub data Item {
+  path: List<Text>,
+  form: Form,
+  parents: List<Text> = [],
+  parameters: List<Text> = [],
+  result_type: Text? = none,
+  notes: List<Note> = [],
+  spot: Spot = Spot { file: 0, line: 0 },
+}
+
+pub fn Item.name(self) -> Text { @path.last() else "" }
+pub fn Item.full_name(self) -> Text { @path.join(".") }
+pub fn Item.is_in(self, scope: [Text]) -> Bool { @path == scope + [@name()] }
+
+// The items are in the order they're declared, and each file is a list of lines.
+pub data Sketch { items: List<Item>, files: List<List<Text>> }
+
+pub fn Sketch.sources(self) -> List<Text> { @files.map(lines => lines.join("\n")) }
+
+// How many modules, types and functions to try, apart from those inside types.
+pub type Scale = Int where 1 <= it <= 30
+
+fn pick<T: Copy + Owned>(edit rng: Rng, items: [T]) -> T { items[rng.below(items.size)] }
+
+fn some_names(edit rng: Rng) -> List<Text> { rng.sample(few_names, rng.below(4)) }
+
+// Usually the end of a real item's name, which may be hidden or out of scope where it's used.
+fn mention(edit rng: Rng, items: [Item]) -> Text {
+  if items.is_empty() or rng.chance(0.1) { return rng.sample(few_names, 2).join(".") }
+  path = pick(edit rng, items).path
+  if rng.chance(0.3) { ".{path.join(".")}" } else { path[rng.below(path.size)..].join(".") }
+}
+
+// A type's functions come straight after it.
+fn declarations(edit rng: Rng, scale: Scale) -> List<Item> {
+  var items = List<Item>(), modules: List<List<Text>> = [[]]
+  for _ in 0..scale {
+    path = pick(edit rng, modules) + [pick(edit rng, few_names)]
+    if items.any(item => item.path == path) { continue }
+    form = pick(edit rng, [Form.module, :module, :type, :type, :type, :function])
+    items.push(Item { path, form })
+    if form == :module { modules.push(path) }
+    if form == :type {
+      for name in some_names(edit rng) { items.push(Item { path: path + [name], form: :function }) }
+    }
+  }
+
+  types = items.filter(item => item.form == :type)
+  for edit item in items {
+    if item.form == :type {
+      item.parents = List.filled_by(rng.below(4), _ => mention(edit rng, types))
+    }
+
+    if item.form == :function {
+      item.parameters = some_names(edit rng)
+      if rng.chance(0.6) { item.result_type = mention(edit rng, types) }
+    }
+  }
+
+  items
+}
+
+// Adds a line to the last file, and returns where it is.
+fn Sketch.write(edit self, line: Str) -> Spot {
+  file = @files.size - 1
+  @files[file].push(line)
+  Spot { file, line: @files[file].size }
+}
+
+fn Sketch.write_note(edit self, edit rng: Rng, subject: Subject) -> Note {
+  link = if rng.chance(0.5) { pick(edit rng, few_names) } else { mention(edit rng, @items) }
+  opening: Text = match subject {
+    :description => ""
+    :parameter(name) => "@param {name} "
+    :returns => "@returns "
+    :see => {
+      spot = @write("/// @see {link}")
+      return Note { subject, words: "", link, spot, link_spot: spot }
+    }
+  }
+
+  above = @write("///")
+  words = "note{above.file}_{above.line}"
+  is_wrapped = rng.chance(0.3)
+  spot = @write("/// {opening}{words}{if is_wrapped { "" } else { " \{@link {link}}" }}")
+  if is_wrapped and rng.chance(0.5) { _ = @write("// An aside.") }
+  link_spot = if is_wrapped { @write("/// \{@link {link}}") } else { spot }
+  Note { subject, words, link, spot, link_spot }
+}
+
+// Tags may be missing, repeated or out of order, or be about something that isn't there.
+fn Sketch.write_comment(edit self, edit rng: Rng, at: Int) {
+  for _ in 0..rng.below(if @items[at].form == :function { 6 } else { 3 }) {
+    parameter = Subject.parameter(pick(edit rng, @items[at].parameters + few_names))
+    subject = pick(edit rng, [Subject.description, :returns, :see, parameter, parameter, parameter])
+    note = @write_note(edit rng, subject)
+    @items[at].notes.push(note)
+  }
+}
+
+fn Sketch.write_item(edit self, edit rng: Rng, at: Int) {
+  @write_comment(edit rng, at)
+  item = @items[at]
+  parents: Text = if item.parents.is_empty() { "" } else { ": {item.parents.join(", ")}" }
+  arrow: Text = if item.result_type is some(name) { " -> {name}" } else { "" }
+  spot = @write(match item.form {
+    :module => "module {item.name()}"
+    :type => "type {item.name()} {parents} \{"
+    :function => "fn {item.name()}({item.parameters.join(", ")}){arrow}"
+  })
+
+  @items[at].spot = spot
+}
+
+// The modules around each item are opened again for it, perhaps in a new file.
+pub fn generate(seed: u64, scale: Scale) -> Sketch {
+  var rng = random.new(seed)
+  var sketch = Sketch { items: declarations(edit rng, scale), files: [[]] }, at = 0
+  while at < sketch.items.size {
+    item = sketch.items[at]
+    if rng.chance(0.25) { sketch.files.push([]) }
+    scope = item.path[..item.path.size - 1]
+    for name in scope { _ = sketch.write("module {name} \{") }
+    count = if item.form == :type {
+      1 + sketch.items.count(each => each.is_in(item.path))
+    } else {
+      1
+    }
+
+    for each in at..at + count { sketch.write_item(edit rng, each) }
+    _ = sketch.write("}".repeat(scope.size + if item.form == :type { 1 } else { 0 }))
+    at += count
+  }
+
+  sketch
+}
