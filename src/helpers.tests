@@ -14,3 +14,21 @@ pub fn id_of(library: Library, name: Str) -> Id {
 
   panic("the test's source doesn't declare that name")
 }
+
+// Returns a line for each heading, paragraph and term in a page's body. A link is [ADDRESS label].
+pub fn outline(html: Str) -> List<Text> {
+  (_, some(body)) = html.cut_text("<body>") else panic("the page has no body")
+  var text = ""
+  for piece in body.replace("\n", " ").split('<') {
+    (tag, after) = piece.cut('>')
+    if tag.strip_prefix("a href=\"./") is some(address) {
+      text.add("[{address.trim_suffix("\"")} ")
+    }
+
+    if tag == "/a" { text.add("]") }
+    if tag is "/p" | "/dt" | "/dd" | "/nav" | "/h1" | "/h2" | "/h3" | "/h4" { text.add("\n") }
+    text.add(after else "")
+  }
+
+  text.lines().map(line => line.words().list().join(" ")).filter(line => not line.is_empty())
+}

@@ -1,6 +1,6 @@
 // A slow, plain version of README.md's rules. It works on full names, and shares no code with the
 // program.
-import ./sketches { Item, Sketch }
+import ./sketches { Form, Item, Note, Sketch, Subject }
 
 fn find(sketch: Sketch, path: [Text]) -> Item? {
   sketch.items.first_where(item => item.path == path)
@@ -59,4 +59,138 @@ pub fn meaning(sketch: Sketch, author: Item, link: Text) -> Meaning? {
   var found = try visible.first()
   for part in parts[1..] { found = try members(sketch, found.path, part).first() }
   :item(found)
+}
+
+// The notes on a subject that count: all of the paragraphs and @see tags, but the first of any
+// other.
+fn notes_on(item: Item, subject: Subject) -> List<Note> {
+  notes = item.notes.filter(note => note.subject == subject)
+  if subject is :description | :see { notes } else { copy notes.first_items(1) }
+}
+
+type Part = description | position(Int) | result
+
+fn own_notes(function: Item, part: Part) -> List<Note> {
+  match part {
+    :description => notes_on(function, :description)
+    :position(at) => notes_on(function, :parameter(function.parameters.get(at) else return []))
+    :result => if function.result_type is none { [] } else { notes_on(function, :returns) }
+  }
+}
+
+// Returns the function whose words are shown for a part.
+fn author_of(sketch: Sketch, function: Item, part: Part) -> Item? {
+  candidates = members(sketch, function.path[..function.path.size - 1], function.name())
+  candidates.first_where(candidate => not own_notes(candidate, part).is_empty())
+}
+
+pub fn file_of(path: [Text]) -> Text {
+  if path.is_empty() { "index.html" } else { "{path.join(".")}.html" }
+}
+
+fn address(item: Item) -> Text {
+  if item.form != :function { return file_of(item.path) }
+  "{file_of(item.path[..item.path.size - 1])}#{item.name()}"
+}
+
+// A note from the comment of `author`, as it's shown for `subject`. A link is [ADDRESS label].
+fn shown(sketch: Sketch, note: Note, author: Item, subject: Item) -> Text {
+  link: Text = match meaning(sketch, author, note.link) {
+    some(:item(item)) => "[{address(item)} {note.link.trim_prefix(".")}]"
+    some(:parameter(at)) => {
+      owner = if at < subject.parameters.size { subject } else { author }
+      "[{address(owner)}.{owner.parameters[at]} {owner.parameters[at]}]"
+    }
+    none => note.link
+  }
+
+  "{note.words} {link}".trim()
+}
+
+fn shown_type(sketch: Sketch, user: Item, name: Str) -> Text {
+  if named_type(sketch, user, name) is some(found) { "[{address(found)} {name}]" } else { name }
+}
+
+fn passage(sketch: Sketch, function: Item, part: Part) -> List<Text> {
+  author = author_of(sketch, function, part) else return ["Not documented."]
+  var lines = own_notes(author, part).map(note => shown(sketch, note, author, function))
+  if author.path != function.path {
+    var source: Text = "[{address(author)} {author.full_name()}]"
+    if part is :position(at) and author.parameters[at] != function.parameters[at] {
+      source = "{author.parameters[at]} in {source}"
+    }
+
+    lines[lines.size - 1].add(" (from {source})")
+  }
+
+  lines
+}
+
+fn see_also(sketch: Sketch, item: Item) -> List<Text> {
+  links = notes_on(item, :see).map(note => shown(sketch, note, item, item))
+  if links.is_empty() { [] } else { ["See also", links.join(", ")] }
+}
+
+fn section(sketch: Sketch, function: Item) -> List<Text> {
+  var lines: List<Text> = ["fn {function.name()}({function.parameters.join(", ")})"]
+  if function.result_type is some(name) {
+    lines[0].add(" -&gt; {shown_type(sketch, function, name)}")
+  }
+
+  lines += passage(sketch, function, :description)
+  if not function.parameters.is_empty() { lines.push("Parameters") }
+  for at, name in function.parameters {
+    lines.push(name)
+    lines += passage(sketch, function, :position(at))
+  }
+
+  if function.result_type is not none {
+    lines.push("Returns")
+    lines += passage(sketch, function, :result)
+  }
+
+  lines + see_also(sketch, function)
+}
+
+fn description(sketch: Sketch, scope: Item) -> List<Text> {
+  notes_on(scope, :description).map(note => shown(sketch, note, scope, scope))
+}
+
+fn introduction(sketch: Sketch, scope: Item) -> List<Text> {
+  var lines: List<Text> = ["[index.html Reference]", "{scope.form} {scope.name()}"]
+  for size in 1..scope.path.size {
+    lines[0].add(" / [{file_of(scope.path[..size])} {scope.path[size - 1]}]")
+  }
+
+  parents = scope.parents.map(name => shown_type(sketch, scope, name))
+  if not parents.is_empty() { lines.push("Inherits from {parents.join(", ")}") }
+  lines + description(sketch, scope) + see_also(sketch, scope)
+}
+
+// Returns a line for each heading, paragraph and term on the page of a scope.
+pub fn page(sketch: Sketch, path: [Text]) -> List<Text> {
+  var lines: List<Text> = if find(sketch, path) is some(scope) {
+    introduction(sketch, scope)
+  } else {
+    ["Reference"]
+  }
+
+  for (form, heading) in [(Form.module, "Modules"), (:type, "Types"), (:function, "Functions")] {
+    for at, item in sketch.items.filter(item => item.is_in(path) and item.form == form) {
+      if at == 0 { lines.push(heading) }
+      if form == :function {
+        lines += section(sketch, item)
+      } else {
+        lines.push("[{address(item)} {item.name()}]")
+        lines.extend(description(sketch, item).first_items(1))
+      }
+    }
+  }
+
+  lines
+}
+
+// Returns the top level and each module and type.
+pub fn scopes(sketch: Sketch) -> List<List<Text>> {
+  [List<Text>()] + sketch.items.filter(item => item.form != :function).map(item => item.path)
 }

@@ -1,8 +1,10 @@
 // These tests go from a generated source all the way to its pages and warnings.
 import tasks
-import ./helpers { id_of }
+import ./helpers { id_of, outline }
+import ./model
 import ./pages
 import ./site { Site }
+import ./sketches { Scale }
 
 // With so few names, the generated declarations often clash, shadow each other and form cycles.
 type Name = a | b | c
@@ -146,6 +148,19 @@ fn expect_no_dead_links(library: Library) {
 test "no link on a page is dead" (classes: [Class; 4]) {
   links = " \{@link a} \{@link b} \{@link c} \{@link f} \{@link T1.f} \{@link .T2}"
   expect_no_dead_links(of([source_of(classes, links), "fn a(b)  module b"]).library)
+}
+
+test "every text and link on every page is what the model says" (seed: u64, scale: Scale) {
+  sketch = sketches.generate(seed, scale)
+  library = of(sketch.sources()).library
+  site = Site(library)
+  expect site.files.values() == model.scopes(sketch).map(path => model.file_of(path))
+  for path in model.scopes(sketch) {
+    html = pages.page(site, id_of(library, path.join(".")))
+    expect outline(html.text()) == model.page(sketch, path)
+  }
+
+  expect_no_dead_links(library)
 }
 
 const sample: [u8] = embed "../example/shapes.api"
