@@ -1,5 +1,8 @@
 // These tests run the real main on a simulated machine.
 import server/scenarios { CommandResult, check_concurrent, read_file, run_command, write_file }
+import ./helpers { outline }
+import ./model
+import ./sketches { Scale }
 
 fn with_tool(scene: fn()) {
   scenarios.run(
@@ -89,4 +92,45 @@ test "pages that can't be written exit with 3" with scenarios {
 
 test "two builds at once act as if one ran after the other" with scenarios {
   with_tool(() => check_concurrent("build good.api -o docs", "build stale.api -o docs"))
+}
+
+// These count down, so that the order of the names isn't the order of the command line.
+fn source_name(file: Int) -> Text { "part{99 - file}.api" }
+
+test "the command prints the model's warnings and writes its pages" (seed: u64, scale: Scale)
+    with scenarios {
+  sketch = sketches.generate(seed, scale)
+  files = List.filled_by(sketch.files.size, file => source_name(file)).join(" ")
+  stderr = model.warnings(sketch)
+    .map(each => {
+      "{source_name(each.spot.file)}:{each.spot.line}: warning: {each.message}\n"
+    })
+    .join("")
+
+  with_tool(() => {
+    for file, source in sketch.sources() { write_file("./{source_name(file)}", source) }
+    expect run_command("check {files}")
+      == CommandResult { exit_code: if stderr.is_empty() { 0 } else { 1 }, stderr }
+    expect run_command("build {files} -o docs") == CommandResult { stderr }
+    for path in model.scopes(sketch) {
+      expect read_file("docs/{model.file_of(path)}") is some(html)
+        and outline(html) == model.page(sketch, path)
+    }
+  })
+}
+
+test "warnings from inside a comment name the comment's file" with scenarios {
+  with_tool(() => {
+    write_file(
+      "odd.api",
+      "/// Odd \{@link}.\n/// @param a\n/// \{@link\n/// ```\nfn f(a) /// Beside.",
+    )
+    expect run_command("check good.api odd.api").stderr == `
+      odd.api:1: warning: a link is written {@link NAME} or {@link NAME label}
+      odd.api:3: warning: a link is written {@link NAME} or {@link NAME label}
+      odd.api:4: warning: this example has no closing line of backticks
+      odd.api:5: warning: this comment isn't directly above a declaration
+
+      `
+  })
 }

@@ -1,6 +1,6 @@
 // A slow, plain version of README.md's rules. It works on full names, and shares no code with the
 // program.
-import ./sketches { Form, Item, Note, Sketch, Subject }
+import ./sketches { Complaint, Form, Item, Note, Sketch, Subject }
 
 fn find(sketch: Sketch, path: [Text]) -> Item? {
   sketch.items.first_where(item => item.path == path)
@@ -193,4 +193,109 @@ pub fn page(sketch: Sketch, path: [Text]) -> List<Text> {
 // Returns the top level and each module and type.
 pub fn scopes(sketch: Sketch) -> List<List<Text>> {
   [List<Text>()] + sketch.items.filter(item => item.form != :function).map(item => item.path)
+}
+
+fn tag_of(subject: Subject) -> Text? {
+  match subject {
+    :parameter(name) => "@param {name}"
+    :returns => "@returns"
+    :description | :see => none
+  }
+}
+
+// What's wrong with a tag that isn't a repeat, given the notes above it.
+fn mismatch(item: Item, subject: Subject, above: [Note]) -> Text? {
+  tag = try tag_of(subject)
+  if item.form != :function {
+    return "{tag.cut(' ').0} doesn't apply to {item.full_name()}, which isn't a function"
+  }
+
+  :parameter(name) = subject else {
+    return if item.result_type is none {
+      "{item.full_name()} returns nothing, but has @returns"
+    } else {
+      none
+    }
+  }
+
+  position =
+    item.parameters.find(name) else return "{item.full_name()} has no parameter named {name}"
+  var documented = List<Text>()
+  for note in above {
+    if note.subject is :parameter(other) and item.parameters.has(other) {
+      documented.push_unique(other)
+    }
+  }
+
+  previous = try documented.last()
+  if item.parameters[..position].has(previous) { return none }
+  "{name} is declared before {previous}, but documented after it"
+}
+
+fn comment_complaints(sketch: Sketch, item: Item) -> List<Complaint> {
+  var found = List<Complaint>()
+  for at, note in item.notes {
+    above = item.notes[..at]
+    if tag_of(note.subject) is some(tag) and above.any(other => other.subject == note.subject) {
+      found.push(Complaint {
+        spot: note.spot,
+        message: "{tag} is repeated, and the first one is used",
+      })
+
+      continue
+    }
+
+    if mismatch(item, note.subject, above) is some(message) {
+      found.push(Complaint { spot: note.spot, message })
+    }
+
+    if meaning(sketch, item, note.link) is none {
+      message = "the link to {note.link} leads to nothing that's in scope"
+      found.push(Complaint { spot: note.link_spot, message })
+    }
+  }
+
+  found
+}
+
+fn gaps(sketch: Sketch, function: Item) -> List<Text> {
+  name = function.full_name()
+  var parts: List<(Part, Text)> = [(:description, "{name} has no description")]
+  for at, parameter in function.parameters {
+    parts.push((:position(at), "{name} has no @param for {parameter}"))
+  }
+
+  if function.result_type is not none {
+    parts.push((:result, "{name} has no @returns for its result"))
+  }
+
+  missing = parts.filter(((part, _)) => author_of(sketch, function, part) is none)
+  if missing.size == parts.size {
+    ["{name} isn't documented"]
+  } else {
+    missing.map(((_, message)) => message)
+  }
+}
+
+fn declaration_complaints(sketch: Sketch, item: Item) -> List<Text> {
+  if item.form == :function { return gaps(sketch, item) }
+  unknown = item.parents.filter(name => named_type(sketch, item, name) is none)
+  var messages = unknown.map(name => "the parent {name} isn't a type that's in scope")
+  if ancestors(sketch, item).any(ancestor => ancestor.path == item.path) {
+    messages.push("{item.full_name()} is its own ancestor")
+  }
+
+  messages
+}
+
+// Returns every warning, in order of file and line.
+pub fn warnings(sketch: Sketch) -> List<Complaint> {
+  var found = copy sketch.slips
+  for item in sketch.items {
+    found += comment_complaints(sketch, item)
+    found += declaration_complaints(sketch, item)
+      .map(message => Complaint { spot: item.spot, message })
+  }
+
+  found.sorted_by(each => (each.spot.file, each.spot.line))
 }

@@ -163,6 +163,13 @@ test "every text and link on every page is what the model says" (seed: u64, scal
   expect_no_dead_links(library)
 }
 
+test "every warning is what the model says, with its file and line" (seed: u64, scale: Scale) {
+  sketch = sketches.generate(seed, scale)
+  warnings = of(sketch.sources()).warnings
+  expect warnings.map(each => "{each.place.file}:{each.place.line}: {each.problem.message()}")
+    == model.warnings(sketch).map(each => "{each.spot.file}:{each.spot.line}: {each.message}")
+}
+
 const sample: [u8] = embed "../example/shapes.api"
 
 test "a damaged source is refused or has sound pages" (position: u16, new_byte: u8?) {

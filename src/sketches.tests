@@ -28,8 +28,16 @@ pub fn Item.name(self) -> Text { @path.last() else "" }
 pub fn Item.full_name(self) -> Text { @path.join(".") }
 pub fn Item.is_in(self, scope: [Text]) -> Bool { @path == scope + [@name()] }
 
-// The items are in the order they're declared, and each file is a list of lines.
-pub data Sketch { items: List<Item>, files: List<List<Text>> }
+pub data Complaint { spot: Spot, message: Text }
+
+pub data Sketch {
+  // In the order they're declared.
+  items: List<Item>,
+  // Each file is a list of lines.
+  files: List<List<Text>> = [[]],
+  // Mistakes that were made on purpose, and that change no page.
+  slips: List<Complaint> = [],
+}
 
 pub fn Sketch.sources(self) -> List<Text> { @files.map(lines => lines.join("\n")) }
 
@@ -83,6 +91,14 @@ fn Sketch.write(edit self, line: Str) -> Spot {
   Spot { file, line: @files[file].size }
 }
 
+// Now and then, writes a line that should get this warning.
+fn Sketch.slip(edit self, edit rng: Rng, line: Str, message: Str) -> Bool {
+  if not rng.chance(0.05) { return false }
+  spot = @write(line)
+  @slips.push(Complaint { spot, message })
+  true
+}
+
 fn Sketch.write_note(edit self, edit rng: Rng, subject: Subject) -> Note {
   link = if rng.chance(0.5) { pick(edit rng, few_names) } else { mention(edit rng, @items) }
   opening: Text = match subject {
@@ -111,10 +127,20 @@ fn Sketch.write_comment(edit self, edit rng: Rng, at: Int) {
     subject = pick(edit rng, [Subject.description, :returns, :see, parameter, parameter, parameter])
     note = @write_note(edit rng, subject)
     @items[at].notes.push(note)
+    _ = @slip(
+      edit rng,
+      "/// @parm a b",
+      "@parm isn't a tag: the tags are @param, @returns and @see",
+    )
+    _ = @slip(edit rng, "/// @param a", "@param a has no text")
   }
 }
 
 fn Sketch.write_item(edit self, edit rng: Rng, at: Int) {
+  if @slip(edit rng, "/// Stray.", "this comment isn't directly above a declaration") {
+    _ = @write("")
+  }
+
   @write_comment(edit rng, at)
   item = @items[at]
   parents: Text = if item.parents.is_empty() { "" } else { ": {item.parents.join(", ")}" }
@@ -128,15 +154,24 @@ fn Sketch.write_item(edit self, edit rng: Rng, at: Int) {
   @items[at].spot = spot
 }
 
+fn Sketch.reopen(edit self, edit rng: Rng, path: [Text]) {
+  if @items.any(item => item.path == path and not item.notes.is_empty()) {
+    message = "module {path.join(".")} already has a comment, and that one is used"
+    _ = @slip(edit rng, "/// Again.", message)
+  }
+
+  _ = @write("module {path[path.size - 1]} \{")
+}
+
 // The modules around each item are opened again for it, perhaps in a new file.
 pub fn generate(seed: u64, scale: Scale) -> Sketch {
   var rng = random.new(seed)
-  var sketch = Sketch { items: declarations(edit rng, scale), files: [[]] }, at = 0
+  var sketch = Sketch { items: declarations(edit rng, scale) }, at = 0
   while at < sketch.items.size {
     item = sketch.items[at]
     if rng.chance(0.25) { sketch.files.push([]) }
     scope = item.path[..item.path.size - 1]
-    for name in scope { _ = sketch.write("module {name} \{") }
+    for size in 1..=scope.size { sketch.reopen(edit rng, scope[..size]) }
     count = if item.form == :type {
       1 + sketch.items.count(each => each.is_in(item.path))
     } else {
