@@ -32,3 +32,8 @@ pub fn outline(html: Str) -> List<Text> {
 
   text.lines().map(line => line.words().list().join(" ")).filter(line => not line.is_empty())
 }
+
+// Returns the text between each `opener` and the `closer` after it.
+pub fn between(html: Str, opener: Str, closer: Str) -> List<Text> {
+  html.split_text(opener)[1..].map(rest => "{rest.cut_text(closer).0}")
+}

@@ -1,4 +1,4 @@
-import ./helpers { id_of }
+import ./helpers { between, id_of }
 import ./reference
 
 fn body(scope: Str) -> Text {
@@ -80,4 +80,79 @@ test "a type's page has its functions, and says what they inherit" {
     <p><a href="./m.Base.html#copy">the original</a></p>
     </section>
     `
+}
+
+// Pieces of text that a comment or a browser could take for markup.
+table Bait  | text: Str {
+  script    | "<script>alert(1)</script>"
+  closer    | "</code></pre></a>"
+  attribute | "\"onclick='x'"
+  entity    | "&lt;"
+  comment   | "<!--"
+  address   | "javascript:x"
+  parameter | "@param"
+  result    | "@returns"
+}
+
+fn unescaped(html: Str) -> Text {
+  html
+    .replace("&lt;", "<")
+    .replace("&gt;", ">")
+    .replace("&quot;", "\"")
+    .replace("&#39;", "'")
+    .replace("&amp;", "&")
+}
+
+// Returns all the tags of all the pages, when `text` is in every place that a comment has for it.
+fn tags_around(text: Str) -> List<Text> {
+  prose = "/// {text} `{text}` \{@link f {text}} \{@link {text}}\n"
+  whole = "{prose}/// @see f {text}\n/// @see {text}\n/// ``` {text}\n/// {text}\n/// ```\n"
+  tagged = "{whole}/// @param a\n{prose}/// @returns\n{prose}"
+  library = reference.of([
+    "{whole}module m \{\n{whole}type A \{\n{tagged}fn f(a) -> A }\ntype B : A \{ fn f(b) -> A } }",
+  ]).library
+  site = Site(library)
+  site.files.keys().flat_map(id => between(page(site, id).text(), "<", ">"))
+}
+
+test "no text in any part of a comment changes a page's tags" (pieces: List<Bait>) {
+  expect tags_around("x{pieces.map(piece => piece.text).join("")}") == tags_around("x")
+}
+
+type ExamplePiece = bait(Bait) | space | tab | name | link | slash | backtick | other(Char)
+
+fn example_line(pieces: [ExamplePiece]) -> Text {
+  var line = ""
+  for piece in pieces {
+    line.add(match piece {
+      :bait(bait) => "{bait.text}"
+      :space => " "
+      :tab => "\t"
+      :name => " a b"
+      :link => "\{@link gone}"
+      :slash => "/"
+      :backtick => "```"
+      :other('\n' | '\r') => ""  // These would end the line.
+      :other(char) => "{char}"
+    })
+  }
+
+  line
+}
+
+test "an example goes from the source to the page as it was written" (
+  written: List<List<ExamplePiece>>,
+  has_crlf: Bool,
+) {
+  lines = written.map(pieces => example_line(pieces))
+  fence = "`".repeat(max(3, (lines.map(line => line.count("`")).max() else 0) + 1))
+  comment = ["Before.", fence] + lines + [fence, "@param a after"]
+  text =
+    (comment.map(line => "  /// {line}") + ["fn f(a)"]).join(if has_crlf { "\r\n" } else { "\n" })
+  loaded = reference.of([text])
+  html = page(Site(loaded.library), loaded.library.top()).into_text()
+  expect loaded.warnings.is_empty()
+  expect between(html, "<pre><code>", "</code></pre>").map(shown => unescaped(shown))
+    == [lines.join("\n")]
+  expect between(html, "<p>", "</p>") == ["Before.", "after"]
 }

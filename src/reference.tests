@@ -1,6 +1,6 @@
 // These tests go from a generated source all the way to its pages and warnings.
 import tasks
-import ./helpers { id_of, outline }
+import ./helpers { between, id_of, outline }
 import ./model
 import ./pages
 import ./site { Site }
@@ -84,11 +84,6 @@ fn expected_texts(classes: [Class], start: Int, own: Method) -> List<Text> {
   }
 
   texts
-}
-
-// Returns the text between each `opener` and the `closer` after it.
-fn between(html: Str, opener: Str, closer: Str) -> List<Text> {
-  html.split_text(opener)[1..].map(rest => "{rest.cut_text(closer).0}")
 }
 
 // Returns the paragraphs and the parameters' names in f's section, without the notes on
