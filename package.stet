@@ -5,3 +5,5 @@ limits src/main.stet
   may read args
   may edit $--out
   only src/main may use files
+  // Without this opt-out, all text that goes into a page is escaped.
+  nobody may use markup.any_html

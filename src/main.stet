@@ -85,6 +85,12 @@ fn build(sources: Sources, folder: Path) {
 }
 
 fn run(command: Command) -> Outcome {
+  // Only `build` writes, and only once the sources have been read without an error. Nothing is
+  // removed.
+  claim before io.save(_, _, _) { command is :build(_, _) and load returned _ }
+  claim before io.make_folders(_, _) { command is :build(_, _) and load returned _ }
+  claim never uses files except [files.read, io.make_folders, io.save]
+
   match command {
     :build(sources, options) => {
       build(sources, options.out.path())
