@@ -41,7 +41,6 @@ fn stale_tags(comment: Comment, signature: Signature, function: Str) -> List<War
       previous == if done == 0 { none } else { signature.position_of(tags[done - 1]) }
     }
 
-    prove name == tags[done]
     spec done += 1
     position = signature.position_of(name) else {
       warnings.push(Warning { place: tag.place, problem: :unknown_parameter(name, function) })

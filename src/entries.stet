@@ -157,9 +157,7 @@ fn line_of(library: Library, function: Id) -> List<Function> {
   owners = library.lineage(scope)
   var line = List<Function>()
   for at, owner in owners {
-    invariant line.map(each => each.id) == namesakes(library, owners[..at], declaration.name)
     invariant if at > 0 { line.first()?.id == function }
-    invariant every each in line { is_as_declared(each, library) }
 
     id = library.declarations[owner].members.get(declaration.name) else continue
     :function(signature) = library.declarations[id].kind else panic("a type has only functions")

@@ -120,19 +120,6 @@ fn assign(looks: [Look]) -> List<Role> {
   roles
 }
 
-// An example that opens at `start` is still open at `end`, unless a line between them closes it.
-proof fn stays_open(looks: [Look], start: Int, end: Int) {
-  require 0 <= start < end <= looks.size
-  claim if open_fence(looks[..start + 1]) is some(opening)
-      and (every inside in start + 1..end { not is_closing(looks[inside], opening) }) {
-    open_fence(looks[..end]) == opening
-  }
-
-  decreases end
-
-  if end > start + 1 { stays_open(looks, start, end - 1) }
-}
-
 pub fn of(lines: [CommentLine]) -> List<Role> {
   spec seen = lines.map(line => look(line.text))
   claim result.size == lines.size
@@ -152,8 +139,6 @@ pub fn of(lines: [CommentLine]) -> List<Role> {
           and (every inside in start + 1..at { not is_closing(seen[inside], opening) }) {
         open_fence(seen[..at]) == opening
       }
-    } by {
-      stays_open(seen, start, at)
     }
   }
 

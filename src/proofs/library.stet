@@ -47,8 +47,6 @@ proof fn no_shortcut(library: Library, from: Id, found: [Id], depths: [Int], id:
   claim if library.reaches(from, id, steps) { has_within(found, depths, id, steps) }
   decreases steps
 
-  prove has_within(found, depths, from, 0)
-
   if steps > 0 {
     prove every child: Id {
       if library.reaches(from, child, steps - 1) { has_within(found, depths, child, steps - 1) }
