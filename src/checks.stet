@@ -93,6 +93,12 @@ fn gaps(entry: Entry, signature: Signature, function: Str) -> List<Problem> {
       and (every row in entry.parameters { row.passage is not none })
       and (signature.result_type is none or entry.returns is not none))
 
+  // The whole function is reported exactly when every part of it is missing.
+  claim result.has(:undocumented(function))
+    == (entry.description is none
+      and entry.returns is none
+      and every row in entry.parameters { row.passage is none })
+
   // Each gap is named, unless the whole function is reported.
   claim if result != [:undocumented(function)] {
     result.has(:missing_description(function)) == (entry.description is none)

@@ -19,6 +19,11 @@ pub type Signature { pub readonly parameters: List<Parameter>, pub result_type: 
 pub fn Signature.new() -> Signature { Signature { parameters: [], result_type: none } }
 
 pub fn Signature.position_of(self, name: Str) -> Int? {
+  claim if result is some(at) { @parameters.get(at)?.name == name }
+  claim every at, parameter in @parameters {
+    if parameter.name == name { result == at }
+  }
+
   @parameters.find_where(parameter => parameter.name == name)
 }
 
@@ -79,7 +84,11 @@ pub fn Library.new() -> Library {
   Library { declarations: [top] }
 }
 
-pub fn Library.top(self) -> Id { Id.at(@declarations, 0) }
+pub fn Library.top(self) -> Id {
+  claim @declarations[result].scope is none
+
+  Id.at(@declarations, 0)
+}
 
 // Adds a member to a scope. Returns none if the name is taken, but a module may be opened again.
 pub fn Library.declare(edit self, scope: Id, name: Str, take kind: Kind, place: Place) -> Id? {
