@@ -31,6 +31,8 @@
 - A tag with no text counts as a gap, and a tag that doesn't match its function is neither shown nor
   inherited.
 - A function with no documentation at all gets one warning. A module or a type needs no comment.
+- A parameter has no members, so it doesn't hide the first part of a dotted link.
+- A `@param` is out of order if its parameter is declared before that of the valid one just above it.
 - A type in a signature needn't be declared. It's a link if it is.
 - Members are listed in the order they were declared, and a type's page has only the functions that
   it declares itself.
