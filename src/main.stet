@@ -36,6 +36,9 @@ fn located(sources: Sources, place: Place) -> Text { "{sources[place.file].text(
 
 // Reads the sources, and prints their warnings.
 fn load(sources: Sources) -> Reference {
+  // A source that can't be read, or that has an error, is never passed over.
+  claim if succeeds { io.read_text never failed and reference.of returned _ }
+
   var texts = List<Text>()
   for source in sources {
     text = io.read_text(source.path()) catch e {
