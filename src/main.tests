@@ -1,4 +1,5 @@
 // These tests run the real main on a simulated machine.
+import file_details
 import server/scenarios { CommandResult, check_concurrent, read_file, run_command, write_file }
 import ./helpers { outline }
 import ./model
@@ -79,6 +80,16 @@ test "a page never overwrites a source" with scenarios {
     expect run_command("build index.html -o .")
       == CommandResult { exit_code: 2, stderr: "refdoc: a page would overwrite index.html\n" }
     expect read_file("index.html") == "type T" and read_file("T.html") is none
+  })
+}
+
+test "a page never overwrites a source that's named by a link" with scenarios {
+  with_tool(() => {
+    write_file("docs/T.html", "type T")
+    file_details.make_symlink("docs/T.html", "linked.api")
+    expect run_command("build linked.api -o docs")
+      == CommandResult { exit_code: 2, stderr: "refdoc: a page would overwrite linked.api\n" }
+    expect read_file("docs/T.html") == "type T"
   })
 }
 

@@ -31,6 +31,13 @@ expect_text err 'stop has no parameter named now'
 expect_text docs/index.html '<p>Waits.</p>'
 expect_exit 3 "$PROGRAM" build good.api --out stale.api
 
+# Standard input is a source like any other, whether it's a pipe or a file that a page would replace.
+cat good.api | expect_exit 0 "$PROGRAM" build /dev/stdin --out piped
+expect_text piped/index.html '<p>Waits.</p>'
+cp good.api piped/index.html
+expect_exit 2 "$PROGRAM" build /dev/stdin --out piped < piped/index.html
+cmp good.api piped/index.html
+
 expect_exit 2 "$PROGRAM" check missing.api
 expect_text err 'no such file or folder'
 
