@@ -93,6 +93,50 @@ test "a page never overwrites a source that's named by a link" with scenarios {
   })
 }
 
+// How the command line gets to a source.
+type Route = direct | link | link_to_link | linked_folder | hard_link
+
+// Returns a path to the file in docs that has this name.
+fn path_by(route: Route, name: Str) -> Text {
+  file: Path = "docs/{name}"
+  match route {
+    :direct => return "docs/{name}"
+    :link => file_details.make_symlink(file.any_links(), "other.api")
+    :link_to_link => {
+      file_details.make_symlink(file.any_links(), "between.html")
+      file_details.make_symlink("between.html", "other.api")
+    }
+    :linked_folder => {
+      file_details.make_symlink("docs", "other")
+      return "other/{name}"
+    }
+    :hard_link => file_details.make_hard_link(file, "other.api")
+  }
+
+  "other.api"
+}
+
+test "a build is refused just when a page is a source, however that's named" with scenarios {
+  pages = ["index.html", "m.html", "m.T.html"]
+  name = each("index.html", "m.html", "m.T.html", "T.html", "m.api")
+  source = "module m \{ type T }"
+  with_tool(() => {
+    write_file("docs/{name}", source)
+    path = path_by(each(Route.all), name)
+    files: Text = if each(true, false) { "{path} good.api" } else { "good.api {path}" }
+    ended = run_command("build {files} -o docs")
+    expect read_file("docs/{name}") == source
+    if pages.has(name) {
+      expect ended
+        == CommandResult { exit_code: 2, stderr: "refdoc: a page would overwrite {path}\n" }
+      expect pages.all(page => page == name or read_file("docs/{page}") is none)
+    } else {
+      expect ended == CommandResult {}
+      expect pages.all(page => read_file("docs/{page}") is not none)
+    }
+  })
+}
+
 test "pages that can't be written exit with 3" with scenarios {
   with_tool(() => {
     scenarios.set_disk_fault(:full)
