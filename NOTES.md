@@ -39,5 +39,5 @@
 - A page's file is its full name, cut to 200 bytes, with `-2`, `-3` and so on if an earlier page has
   that name in any case.
 - `build` replaces each page whole and removes nothing, so the page of a deleted type stays in the
-  folder, with nothing linking to it from the new pages. It refuses to overwrite a source whose name
-  ends in `.html`.
+  folder, with nothing linking to it from the new pages. If a page's file is one of the sources,
+  under any name or link, it writes nothing and exits with 2.

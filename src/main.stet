@@ -59,14 +59,14 @@ fn load(sources: Sources) -> Reference {
   loaded
 }
 
-// Only a source that's named like a page is compared with them, to save a lookup for every pair.
+// What tells a file from all others, whichever name or link leads to it. None if it's missing.
+fn identity(path: Path) -> (Int, Int)? { io.stat(path).map(stat => (stat.device, stat.inode)) }
+
 fn refuse_to_overwrite(sources: Sources, site: Site, folder: Path) {
+  old_pages = Set.of(site.files.filter_map((_, file) => identity("{folder}/{file}")))
   for source in sources {
-    if not source.text().lower_ascii().ends_with(".html") { continue }
-    for _, file in site.files {
-      if io.is_same_file(source.path(), "{folder}/{file}") {
-        fail Stop { outcome: :bad_input, message: "refdoc: a page would overwrite {source.text()}" }
-      }
+    if identity(source.path()) is some(file) and old_pages.has(file) {
+      fail Stop { outcome: :bad_input, message: "refdoc: a page would overwrite {source.text()}" }
     }
   }
 }
