@@ -75,6 +75,24 @@ test "an unclosed example runs to the end of the comment" {
   expect warnings == ["2: this example has no closing line of backticks"]
 }
 
+test "a caption may have code in it" {
+  (comment, warnings) = read("""
+    ``` Documenting `wait`
+    @param ms from the example
+    ```
+    @param ms the real text
+    ``` Calling `wait`
+    wait(5)
+    ```
+    """)
+  expect comment.parameters.get("ms")?.text == words("the real text")
+  expect warnings.is_empty() and comment.description.is_empty()
+  expect comment.examples == [
+    Example { caption: "Documenting `wait`", lines: ["@param ms from the example"] },
+    Example { caption: "Calling `wait`", lines: ["wait(5)"] },
+  ]
+}
+
 table Tempting | text: Str {
   parameter    | "@param a not a tag"
   result       | "  @returns nor this  "
