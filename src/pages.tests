@@ -141,12 +141,15 @@ fn example_line(pieces: [ExamplePiece]) -> Text {
 }
 
 test "an example goes from the source to the page as it was written" (
+  title: List<ExamplePiece>,
   written: List<List<ExamplePiece>>,
   has_crlf: Bool,
 ) {
   lines = written.map(pieces => example_line(pieces))
-  fence = "`".repeat(max(3, (lines.map(line => line.count("`")).max() else 0) + 1))
-  comment = ["Before.", fence] + lines + [fence, "@param a after"]
+  caption = example_line(title)
+  most_backticks = lines.map(line => line.count("`")).max() else 0
+  fence = "`".repeat(max(3, max(most_backticks, caption.count("`")) + 1))
+  comment = ["Before.", "{fence} {caption}"] + lines + [fence, "@param a after"]
   text =
     (comment.map(line => "  /// {line}") + ["fn f(a)"]).join(if has_crlf { "\r\n" } else { "\n" })
   loaded = reference.of([text])
@@ -154,5 +157,7 @@ test "an example goes from the source to the page as it was written" (
   expect loaded.warnings.is_empty()
   expect between(html, "<pre><code>", "</code></pre>").map(shown => unescaped(shown))
     == [lines.join("\n")]
+  expect between(html, "<figcaption>", "</figcaption>").map(shown => unescaped(shown)).join("")
+    == caption.trim()
   expect between(html, "<p>", "</p>") == ["Before.", "after"]
 }

@@ -25,6 +25,11 @@ fn look(line: Str) -> Look {
     if has_leading_backticks(trimmed, count) { result is :fence(_, _) }
   }
 
+  // No caption keeps an example from opening, unless it has three backticks in a row itself.
+  claim if trimmed.starts_with("```") and not trimmed.trim_start_chars("`").contains("```") {
+    result is :fence(_, _)
+  }
+
   // A tag begins with an at sign and a letter.
   claim (result == :tag) == (trimmed.size >= 2 and trimmed[0] == '@' and trimmed[1].is_letter())
   claim (result == :blank) == trimmed.is_empty()
