@@ -8,21 +8,25 @@ const shortest_fence = 3
 // What a line looks like, taken alone. A fence is `bare` if there's no caption after its backticks.
 type Look = blank | text | tag | fence(backticks: Int, bare: Bool)
 
-// Whether a text begins with this many backticks, and has no others.
-spec fn has_leading_backticks(text: [u8], count: Int) -> Bool {
-  0 <= count <= text.size and every at in 0..text.size { (text[at] == '`') == (at < count) }
+// Whether a text begins with just this many backticks, and never has as many in a row again.
+spec fn has_unclosed_backticks(text: [u8], count: Int) -> Bool {
+  0 <= count <= text.size
+    and (every at in 0..count { text[at] == '`' })
+    and text.get(count) != '`'
+    and not text[count..].contains(text[..count])
 }
 
 fn look(line: Str) -> Look {
   spec trimmed = line.trim().bytes
 
-  // A fence is three or more backticks, and then a caption that has none.
+  // A fence is three or more backticks, and then a caption. If the same backticks come again, the
+  // line is a sentence that begins with code.
   claim if result is :fence(count, bare) {
-    count >= 3 and has_leading_backticks(trimmed, count) and bare == (count == trimmed.size)
+    count >= 3 and has_unclosed_backticks(trimmed, count) and bare == (count == trimmed.size)
   }
 
   claim every count in 3..=trimmed.size {
-    if has_leading_backticks(trimmed, count) { result is :fence(_, _) }
+    if has_unclosed_backticks(trimmed, count) { result is :fence(_, _) }
   }
 
   // No caption keeps an example from opening, unless it has three backticks in a row itself.
@@ -37,7 +41,7 @@ fn look(line: Str) -> Look {
   text = line.trim()
   caption = text.trim_start_chars("`")
   backticks = text.size - caption.size
-  if backticks >= shortest_fence and not caption.has('`') {
+  if backticks >= shortest_fence and not caption.contains(text[..backticks]) {
     return :fence(backticks, caption.is_empty())
   }
 
