@@ -25,6 +25,17 @@ test "a link inside code is only code" {
   expect read("`\{@link a}`") == ([:code("\{@link a}")], [])
 }
 
+test "backticks in a row aren't taken for empty code" {
+  expect read("Use ``x`` or ``a`b``.")
+    == ([:words("Use "), :code("x"), :words(" or "), :code("a`b"), :words(".")], [])
+  expect read("A fence is ```, as \{@link a} says of `x`").0 == [
+    :words("A fence is ```, as "),
+    :link(Link { name: "a", label: "", place: line(1) }),
+    :words(" says of "),
+    :code("x"),
+  ]
+}
+
 test "other braces, at signs and a lone backtick are words" {
   text = "a \{b} me@example.org ` é"
   expect read(text) == ([:words(text)], [])
