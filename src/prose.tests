@@ -50,3 +50,43 @@ test "an unclosed link doesn't swallow the next one" {
   expect read("\{@link a \{@link b}")
     == ([:words("\{@link a "), :link(Link { name: "b", label: "", place: line(1) })], [1])
 }
+
+type Backticks = Int where 1 <= it <= 4
+
+// Backticks that nothing closes, code between so many backticks, or a link.
+type Piece = unclosed(Backticks) | code(Backticks, inside: List<Backticks>) | link
+
+test "a paragraph is read as the words, code and links that it was made of" (pieces: List<Piece>) {
+  var text = "start ", spans: List<Span> = [:words("start ")], unclosed = Set<Int>()
+  for piece in pieces {
+    var after = " then "
+    match piece {
+      // Backticks that were left open aren't used again, since that would close them.
+      :unclosed(count) | :code(count, _) if unclosed.has(count) => continue
+      :code(_, inside) if inside.any(other => unclosed.has(other)) => continue
+      :unclosed(count) => {
+        _ = unclosed.add(count)
+        after = "`".repeat(count) + after
+      }
+      :code(count, inside) => {
+        others = inside.filter(other => other != count).map(other => "`".repeat(other))
+        code = "\{@link no} {others.join(" ")} é"
+        text.add("{"`".repeat(count)}{code}{"`".repeat(count)}")
+        spans.push(:code(code))
+      }
+      :link => {
+        text.add("\{@link a}")
+        spans.push(:link(Link { name: "a", label: "", place: line(1) }))
+      }
+    }
+
+    text.add(after)
+    if edit spans.last() is some(:words(before)) {
+      before.add(after)
+    } else {
+      spans.push(:words(after))
+    }
+  }
+
+  expect read(text) == (spans, [])
+}
