@@ -27,6 +27,8 @@
 - The first error ends the run, and no warnings are printed with it.
 - A blank line between a comment and a declaration detaches the comment. Four slashes are a plain
   comment.
+- Code in a sentence ends at the next run of just as many backticks. If its paragraph has none, the
+  opening ones are shown as they are.
 - `@return` means `@returns`. Of repeated tags, or of several comments on a module, the first is used.
 - A tag with no text counts as a gap, and a tag that doesn't match its function is neither shown nor
   inherited.

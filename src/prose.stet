@@ -28,10 +28,22 @@ pub fn parse_link(text: Str, place: Place) -> Link? {
   if name.is_empty() { none } else { Link { name, label, place } }
 }
 
+// Code runs from some backticks in a row to the next place that has just as many.
 fn eat_code(edit input: scan.Scanner) -> Str? {
-  (code, some(_)) = (try input.rest.strip_prefix("`")).cut('`') else return none
-  _ = input.eat("`{code}`")
-  code
+  var ahead = copy input
+  opening = ahead.eat_while("`")
+  if opening.is_empty() { return none }
+  start = ahead.offset()
+  while not ahead.is_at_end() {
+    _ = ahead.eat_until('`')
+    code = ahead.text_since(start)
+    if ahead.eat_while("`") == opening {
+      input = ahead
+      return code
+    }
+  }
+
+  none
 }
 
 fn eat_link(edit input: scan.Scanner, place: Place) -> Link? {
@@ -68,7 +80,7 @@ pub fn parse(text: Str, start: Place, edit warnings: List<Warning>) -> Paragraph
         warnings.push(Warning { place, problem: :malformed_link })
       }
 
-      _ = input.eat("`") or input.eat("\{")
+      if not input.eat("\{") { input.skip_while("`") }
       _ = input.eat_until_one_of(markup_starts)
       paragraph.add_words(input.text_since(offset))
     }
