@@ -24,6 +24,12 @@ test "code is split into names and symbols" {
   expect texts("") == ""
 }
 
+test "a carriage return ends a plain comment" {
+  source = "// A header.\r/// Waits.\rfn wait()\r"
+  expect texts(source) == "fn wait ( )"
+  expect attached(source) == ["fn: Waits."]
+}
+
 test "a character outside the notation is an error" {
   expect texts("\nfn é()") fails SourceError {
     place: Place { file: 0, line: 2 },
