@@ -165,6 +165,20 @@ test "every warning is what the model says, with its file and line" (seed: u64, 
     == model.warnings(sketch).map(each => "{each.spot.file}:{each.spot.line}: {each.message}")
 }
 
+// CR CR LF is what a file has after being converted for Windows twice.
+table Ending | text: Str {
+  lf         | "\n"
+  cr_lf      | "\r\n"
+  cr         | "\r"
+  cr_cr_lf   | "\r\r\n"
+}
+
+test "the way that lines end changes no page and no warning" (seed: u64, scale: Scale) {
+  sketch = sketches.generate(seed, scale)
+  ending = each(Ending.all).text
+  expect of(sketch.files.map(lines => lines.join(ending))) == of(sketch.sources())
+}
+
 const sample: [u8] = embed "../example/shapes.api"
 
 test "a damaged source is refused or has sound pages" (position: u16, new_byte: u8?) {
