@@ -23,6 +23,7 @@
 
 ## Other rules
 - Names are ASCII letters, digits and underscores. No word is reserved, so `type` can be a parameter.
+- A line ends with LF, CR LF or a CR alone. Several CRs before an LF end just one line.
 - There are no overloads. A name that's declared twice in a scope or a parameter list is an error.
 - The first error ends the run, and no warnings are printed with it.
 - A blank line between a comment and a declaration detaches the comment. Four slashes are a plain

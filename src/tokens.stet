@@ -55,9 +55,14 @@ fn Tokens.add_code(edit self, line: Str, place: Place, edit warnings: List<Warni
   }
 }
 
+// A line ends with an LF, along with any CRs before it, or else with a CR.
+fn lines_of(source: Str) -> List<Str> {
+  source.lines().flat_map(line => line.trim_end_chars("\r").split('\r').list())
+}
+
 pub fn split(source: Str, file: Size, edit warnings: List<Warning>) -> Tokens {
   var tokens = Tokens {}, comment = List<CommentLine>()
-  lines = source.trim_prefix("\u{feff}").lines()
+  lines = lines_of(source.trim_prefix("\u{feff}"))
   for index, line in lines {
     place = Place { file, line: index + 1 }
     code = line.trim_start()
