@@ -68,6 +68,11 @@ test "a link in a tag knows its line" {
     == ["4: a link is written \{@link NAME} or \{@link NAME label}"]
 }
 
+test "a link in the label of @see is reported, unless it's in code" {
+  expect read("@see a which calls\n\{@link b}, and not `\{@link c}`").1
+    == ["2: the link to b is in the label of @see, which is shown as plain text"]
+}
+
 test "an unclosed example runs to the end of the comment" {
   (comment, warnings) = read("Text.\n```\n@param a b")
   expect comment.parameters.is_empty()
