@@ -55,3 +55,31 @@ test "what's missing is reported, unless it's inherited" {
     "9: Child.f has no @param for added",
   ]
 }
+
+// The text around a place in a comment, outside code and examples, where words can be written.
+table Setting | before: Str  | after: Str {
+  description | ""           | ""
+  parameter   | "@param a "  | ""
+  result      | "@returns "  | ""
+  see_label   | "@see f "    | ""
+  link_label  | "\{@link f " | "}"
+}
+
+test "a link that can't work is reported on its line, wherever it's written" {
+  setting = each(Setting.all)
+  lines_down = each(0..3)
+  link = each("\{@link gone}", "\{@link gone label}", "\{@link}", "\{@link gone")
+  source = """
+    type Base \{
+      /// Everything is described here, so that nothing is missing below.
+      /// @param a first
+      /// @returns result
+      fn f(a) -> T
+    }
+    type Child : Base \{
+      /// {setting.before}{"words\n/// ".repeat(lines_down)}{link}{setting.after}
+      fn f(a) -> T
+    }
+    """
+  expect warnings_in(source).any(warning => warning.starts_with("{8 + lines_down}: "))
+}
