@@ -56,7 +56,16 @@ fn Comment.add_tag(edit self, text: Str, place: Place, edit warnings: List<Warni
       if @returns is not none { return :repeated_tag(tag) }
       @returns = tag_ending_with(rest, text, place, edit warnings)
     }
-    "@see" => @see_also.push(prose.parse_link(rest, place) else return :empty_tag(tag))
+    "@see" => {
+      link = prose.parse_link(rest, place) else return :empty_tag(tag)
+
+      // One link can't be inside another on a page.
+      for inner in tag_ending_with(link.label, text, place, edit warnings).text.links() {
+        warnings.push(Warning { place: inner.place, problem: :link_in_label(inner.name) })
+      }
+
+      @see_also.push(link)
+    }
     else => return :unknown_tag(tag)
   }
 

@@ -13,6 +13,7 @@ pub type Problem =
   | stray_comment
   | repeated_module_comment(name: Text)
   | malformed_link
+  | link_in_label(name: Text)
   | unclosed_example
   | unknown_tag(tag: Text)
   | empty_tag(tag: Text)
@@ -34,6 +35,8 @@ pub fn Problem.message(self) -> Text {
     :stray_comment => "this comment isn't directly above a declaration"
     :repeated_module_comment(name) => "module {name} already has a comment, and that one is used"
     :malformed_link => "a link is written \{@link NAME} or \{@link NAME label}"
+    :link_in_label(name) =>
+      "the link to {name} is in the label of @see, which is shown as plain text"
     :unclosed_example => "this example has no closing line of backticks"
     :unknown_tag("@example") => "@example isn't a tag: put an example between two lines of ```"
     :unknown_tag(tag) => "{tag} isn't a tag: the tags are @param, @returns and @see"
