@@ -3,11 +3,23 @@
 ## Open questions
 - **What does a function override when the parameter counts differ?** The spec only says that
   parameters are matched by position. For now the name alone decides, and the positions that both
-  functions have are inherited. The page says which parameter each text was written for.
+  functions have are inherited. The page says which parameter each text was written for. So below
+  `open(path, mode)`, the `mode` of `open(mode)` gets the text for `path`, with no warning.
 - **Which parent wins when several describe a function?** For now the nearest ancestor does, and
-  among equally near ones, the one that's listed first.
+  among equally near ones, the one that's listed first. So in `type C : A, B`, A's words win even if
+  B inherits from A and rewrote them. The alternative is that a type never beats its own descendant.
 - **Should a type inherit its parent's description?** The spec speaks of functions, so for now it
   doesn't: what's said of every Shape seldom describes a Circle.
+- **Should a plain comment in the middle of documentation get a warning?** For now it's skipped in
+  silence. So if I put `//` before a function, its comment describes the next line's function. And
+  an example loses a line like `///// set up`, which has no space after the first three slashes.
+- **Should `build` know which files it made?** For now it replaces any file that has a page's name,
+  such as an `index.html` that I wrote by hand, and leaves the pages of deleted types, whose links
+  may be dead. With a mark in each page, it could refuse the first and remove the second.
+- **Is a no-break space a space?** For now only ASCII spaces are. So with one just after the slashes,
+  a `@param` or a fence is read as description, and a parent's text may be shown with no warning.
+- **Should a label show code and links?** For now it's plain text: backticks are shown as they are,
+  and a link in it gets a warning.
 
 ## Rules that must always hold
 1. A page lists a function's parameters in the order they're declared, each exactly once, whatever
@@ -33,10 +45,12 @@
 - `@return` means `@returns`. Of repeated tags, or of several comments on a module, the first is used.
 - A tag with no text counts as a gap, and a tag that doesn't match its function is neither shown nor
   inherited.
+- An unknown tag, such as `@deprecated`, is left off the page along with its text.
 - A function with no documentation at all gets one warning. A module or a type needs no comment.
 - A parameter has no members, so it doesn't hide the first part of a dotted link.
 - A `@param` is out of order if its parameter is declared before that of the valid one just above it.
-- A type in a signature needn't be declared. It's a link if it is.
+- A type in a signature needn't be declared. It's a link if the innermost name in the modules around
+  it is a type, so a module's `fn Point` hides an outer `type Point`. The same goes for a parent.
 - Members are listed in the order they were declared, and a type's page has only the functions that
   it declares itself.
 - A page's file is its full name, cut to 200 bytes, with `-2`, `-3` and so on if an earlier page has
