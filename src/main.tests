@@ -189,3 +189,24 @@ test "warnings from inside a comment name the comment's file" with scenarios {
       `
   })
 }
+
+// Expects `check` to give just these warnings for a.api, and returns one of the pages that it
+// builds.
+fn page_after(source: Str, warnings: [Str], page: Str = "index") -> Text {
+  write_file("a.api", source)
+  stderr = warnings.map(warning => "a.api:{warning}\n").join("")
+  expect run_command("check a.api")
+    == CommandResult { exit_code: if warnings.is_empty() { 0 } else { 1 }, stderr }
+  expect run_command("build a.api -o docs") == CommandResult { stderr }
+  read_file("docs/{page}.html") else panic("the page wasn't written")
+}
+
+test "a commented-out function doesn't hand its comment on" with scenarios {
+  with_tool(() => {
+    html = page_after("/// Deletes everything.\n// fn wipe()\nfn save()\n", [
+      "1: warning: this comment isn't directly above a declaration",
+      "3: warning: save isn't documented",
+    ])
+    expect outline(html).last_items(2) == ["fn save()", "Not documented."]
+  })
+}
