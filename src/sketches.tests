@@ -99,6 +99,13 @@ fn Sketch.slip(edit self, edit rng: Rng, line: Str, message: Str) -> Bool {
   true
 }
 
+// A plain comment with nothing but slashes, spaces and tabs.
+fn ruled_line(edit rng: Rng) -> Text {
+  starts: List<Text> = ["//", "  //", "// /", "//\t//", "////", "\t////////"]
+  ends: List<Text> = ["", " ", "\t", " // "]
+  pick(edit rng, starts) + pick(edit rng, ends)
+}
+
 fn Sketch.write_note(edit self, edit rng: Rng, subject: Subject) -> Note {
   link = if rng.chance(0.5) { pick(edit rng, few_names) } else { mention(edit rng, @items) }
   opening: Text = match subject {
@@ -115,7 +122,7 @@ fn Sketch.write_note(edit self, edit rng: Rng, subject: Subject) -> Note {
   words = "note{above.file}_{above.line}"
   is_wrapped = rng.chance(0.3)
   spot = @write("/// {opening}{words}{if is_wrapped { "" } else { " \{@link {link}}" }}")
-  if is_wrapped and rng.chance(0.5) { _ = @write("// An aside.") }
+  if is_wrapped and rng.chance(0.5) { _ = @write(ruled_line(edit rng)) }
   link_spot = if is_wrapped { @write("/// \{@link {link}}") } else { spot }
   Note { subject, words, link, spot, link_spot }
 }
@@ -136,12 +143,30 @@ fn Sketch.write_comment(edit self, edit rng: Rng, at: Int) {
   }
 }
 
-fn Sketch.write_item(edit self, edit rng: Rng, at: Int) {
-  if @slip(edit rng, "/// Stray.", "this comment isn't directly above a declaration") {
-    _ = @write("")
+const stray_message = "this comment isn't directly above a declaration"
+
+// Writes a declaration that's commented out, with some or none of its comment still above it.
+fn Sketch.write_leftover(edit self, edit rng: Rng) {
+  parts: List<Text> = [
+    "/// Left over.",
+    "/// @param a left over",
+    "///",
+    "/// ```\n/// old()\n/// ```",
+  ]
+  for at, line in rng.sample(parts, rng.below(4)).join("\n").lines() {
+    spot = @write(line)
+    if at == 0 { @slips.push(Complaint { spot, message: stray_message }) }
   }
 
+  hidden: List<Text> = ["fn a(b)", "type c", "}", "-", "\u{a0}"]
+  _ = @write(ruled_line(edit rng) + pick(edit rng, hidden))
+}
+
+fn Sketch.write_item(edit self, edit rng: Rng, at: Int) {
+  if @slip(edit rng, "/// Stray.", stray_message) { _ = @write("") }
+  if rng.chance(0.1) { @write_leftover(edit rng) }
   @write_comment(edit rng, at)
+  if rng.chance(0.1) { _ = @write(ruled_line(edit rng)) }
   item = @items[at]
   parents: Text = if item.parents.is_empty() { "" } else { ": {item.parents.join(", ")}" }
   arrow: Text = if item.result_type is some(name) { " -> {name}" } else { "" }
