@@ -1,6 +1,10 @@
 # Notes
 
 ## Open questions
+- **Should a plain comment in the middle of an unclosed example end it?** For now it doesn't, as in
+  any example. So if an example is unclosed, its function is commented out, and the next function's
+  comment follows with no blank line, the two comments become one. That's the one exception to
+  rule 8, and the unclosed example gets a warning, unless a fence in the second comment closes it.
 - **What does a function override when the parameter counts differ?** The spec only says that
   parameters are matched by position. For now the name alone decides, and the positions that both
   functions have are inherited. The page says which parameter each text was written for. So below
@@ -10,9 +14,6 @@
   B inherits from A and rewrote them. The alternative is that a type never beats its own descendant.
 - **Should a type inherit its parent's description?** The spec speaks of functions, so for now it
   doesn't: what's said of every Shape seldom describes a Circle.
-- **Should a plain comment in the middle of documentation get a warning?** For now it's skipped in
-  silence. So if I put `//` before a function, its comment describes the next line's function. And
-  an example loses a line like `///// set up`, which has no space after the first three slashes.
 - **Should `build` know which files it made?** For now it replaces any file that has a page's name,
   such as an `index.html` that I wrote by hand, and leaves the pages of deleted types, whose links
   may be dead. With a mark in each page, it could refuse the first and remove the second.
@@ -32,14 +33,15 @@
    even when the text is inherited. No link on a page is dead.
 6. If a comment no longer matches its function, I'm told the file and the line.
 7. Nothing in a comment can become markup or a script on a page.
+8. A comment never describes a function below the one that I commented out.
 
 ## Other rules
 - Names are ASCII letters, digits and underscores. No word is reserved, so `type` can be a parameter.
 - A line ends with LF, CR LF or a CR alone. Several CRs before an LF end just one line.
 - There are no overloads. A name that's declared twice in a scope or a parameter list is an error.
 - The first error ends the run, and no warnings are printed with it.
-- A blank line between a comment and a declaration detaches the comment. Four slashes are a plain
-  comment.
+- Four slashes are a plain comment.
+- An unclosed example stops at its comment's last line, so a plain comment below that is outside it.
 - Code in a sentence ends at the next run of just as many backticks. If its paragraph has none, the
   opening ones are shown as they are.
 - `@return` means `@returns`. Of repeated tags, or of several comments on a module, the first is used.

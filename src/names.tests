@@ -60,7 +60,7 @@ test "names in other scopes, and malformed ones, aren't found" {
 test "a broken link is reported on its line, wherever it is in the comment" {
   source = `
     /// Fine: {@link p}.
-    // An aside.
+    //
     /// Gone: {@link a}.
     /// @param p {@link b}
     /// @returns {@link c}

@@ -53,10 +53,15 @@ fn look(line: Str) -> Look {
   }
 }
 
-// Whether a line ends an example that was opened by this many backticks.
-fn Look.closes(self, opening: Int) -> Bool {
-  self is :fence(backticks, true) and backticks >= opening
+// Given the size of the fence that's open above this line, returns that of the one open below it.
+fn Look.fence_after(self, above: Int?) -> Int? {
+  :fence(backticks, bare) = self else return above
+  opening = above else return backticks
+  if bare and backticks >= opening { none } else { opening }
 }
+
+// For following a comment's examples a line at a time, before it's known where the comment ends.
+pub fn fence_after(line: Str, above: Int?) -> Int? { look(line).fence_after(above) }
 
 // A closing fence has no caption, and is at least as long as the opening one.
 spec fn is_closing(line: Look, opening: Int) -> Bool {
@@ -111,13 +116,13 @@ fn assign(looks: [Look]) -> List<Role> {
     invariant roles.size == at and fence == open_fence(looks[..at])
     invariant if at > 0 and roles[at - 1] is :opens_example | :in_example { fence is not none }
 
-    if fence is some(opening) {
-      if line.closes(opening) { fence = none }
+    was_open = fence is not none
+    fence = line.fence_after(fence)
+    if was_open {
       roles.push(if fence is none { :closes_example } else { :in_example })
       continue
     }
 
-    if line is :fence(backticks, _) { fence = backticks }
     roles.push(match line {
       :blank => :blank
       :text => :text

@@ -1,6 +1,7 @@
 // Splits a source into tokens, and notes which documentation comment is directly above each one.
 import scan
 import ./problems { Place, SourceError, Warning }
+import ./roles
 
 pub type Kind = name | symbol | end
 pub data Token { kind: Kind, text: Text, place: Place }
@@ -18,19 +19,36 @@ pub data Tokens {
 const name_bytes = ascii_set_where(c => c is 'a'..='z' | 'A'..='Z' | '0'..='9' | '_')
 const symbol_bytes = ascii_set("\{}()<>,.:?")
 
-// Four or more slashes are a ruled line, and not documentation.
+// Four or more slashes are a plain comment, and not documentation.
 fn documentation(line: Str) -> Str? {
   text = try line.strip_prefix("///")
   if text.starts_with("/") { none } else { text.trim_prefix(" ") }
 }
 
+fn is_ruled(line: Str) -> Bool { line.bytes.all(byte => byte is '/' | ' ' | '\t') }
+
+// A comment that's still being read.
+type Pending {
+  lines: List<CommentLine> = [],
+  // The size of the opening fence, while an example is open.
+  fence: Int? = none,
+  // Whether something is commented out below the last of the lines.
+  is_cut_off: Bool = false,
+}
+
+fn Pending.add(edit self, text: Str, place: Place) {
+  @lines.push(CommentLine { text, place })
+  @fence = roles.fence_after(text, @fence)
+  @is_cut_off = false
+}
+
 // Reports a comment that describes nothing, and forgets it.
-fn drop_comment(edit comment: List<CommentLine>, edit warnings: List<Warning>) {
-  if comment.first() is some(first) {
+fn Pending.discard(edit self, edit warnings: List<Warning>) {
+  if @lines.first() is some(first) {
     warnings.push(Warning { place: first.place, problem: :stray_comment })
   }
 
-  comment.clear()
+  self = Pending {}
 }
 
 fn Tokens.add_code(edit self, line: Str, place: Place, edit warnings: List<Warning>) {
@@ -61,25 +79,31 @@ fn lines_of(source: Str) -> List<Str> {
 }
 
 pub fn split(source: Str, file: Size, edit warnings: List<Warning>) -> Tokens {
-  var tokens = Tokens {}, comment = List<CommentLine>()
+  var tokens = Tokens {}, comment = Pending {}
   lines = lines_of(source.trim_prefix("\u{feff}"))
   for index, line in lines {
     place = Place { file, line: index + 1 }
     code = line.trim_start()
     if documentation(code) is some(text) {
-      comment.push(CommentLine { text, place })
+      comment.add(text, place)
     } else if code.is_empty() {
-      drop_comment(edit comment, edit warnings)
-    } else if not code.starts_with("//") {
-      if not comment.is_empty() {
-        tokens.comments[tokens.list.size] = replace(edit comment, [])
+      comment.discard(edit warnings)
+    } else if code.starts_with("//") {
+      if is_ruled(code) { continue }
+
+      // An open example may go on below. If it doesn't, this line was outside it after all.
+      if comment.fence is none { comment.discard(edit warnings) } else { comment.is_cut_off = true }
+    } else {
+      if comment.is_cut_off { comment.discard(edit warnings) }
+      if not comment.lines.is_empty() {
+        tokens.comments[tokens.list.size] = replace(edit comment, Pending {}).lines
       }
 
       tokens.add_code(code, place, edit warnings)
     }
   }
 
-  drop_comment(edit comment, edit warnings)
+  comment.discard(edit warnings)
   tokens.list.push(Token { kind: :end, text: "", place: Place { file, line: max(lines.size, 1) } })
   tokens
 }

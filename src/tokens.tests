@@ -41,11 +41,31 @@ test "a character outside the notation is an error" {
 
 test "a comment belongs to the token directly below it" {
   expect attached("/// One.\n///\n  ///   Two.\na\nb") == ["a: One.||  Two."]
-  expect attached("/// One.\n// An aside.\n////////\na") == ["a: One."]
+  expect attached("/// One.\n// /\t\n////////\na") == ["a: One."]
 }
 
 test "a comment with nothing directly below it is reported" {
   source = "/// Left behind.\n/// Still.\n\na /// Beside.\nb\n/// Last."
   expect stray_lines(source) == [1, 4, 6]
   expect attached(source).is_empty()
+}
+
+test "a plain comment with words ends the documentation above it" {
+  source = "/// Old.\n{each("// fn wipe()", "//// An aside.", "// ----")}\n/// New.\na"
+  expect stray_lines(source) == [1]
+  expect attached(source) == ["a: New."]
+}
+
+test "a plain comment inside an example ends nothing" {
+  expect attached("/// ````\n/// ```\n// plain\n/// ````\na") == ["a: ````|```|````"]
+  expect attached("/// ```\n// plain\n/// unclosed\na") == ["a: ```|unclosed"]
+}
+
+test "an unclosed example stops at its comment's last line" {
+  source = "/// Deletes.\n/// ```\n/// wipe()\n// fn wipe()\nfn save()"
+  expect stray_lines(source) == [1] and attached(source).is_empty()
+}
+
+test "an unclosed example doesn't reach into the next comment" {
+  expect attached("/// ```\n{each("a", "")}\n/// Old.\n// b\n/// New.\nc").last() == "c: New."
 }
