@@ -1,7 +1,7 @@
 // These tests run the real main on a simulated machine.
 import file_details
 import server/scenarios { CommandResult, check_concurrent, read_file, run_command, write_file }
-import ./helpers { outline }
+import ./helpers { between, outline }
 import ./model
 import ./sketches { Scale }
 
@@ -208,5 +208,12 @@ test "a commented-out function doesn't hand its comment on" with scenarios {
       "3: warning: save isn't documented",
     ])
     expect outline(html).last_items(2) == ["fn save()", "Not documented."]
+  })
+}
+
+test "an example keeps a line that has more than three slashes" with scenarios {
+  source = "/// Does it.\n/// ```\n///// set up\n// plain\n/// f()\n/// ```\nfn f()\n"
+  with_tool(() => {
+    expect between(page_after(source, []), "<pre><code>", "</code></pre>") == ["// set up\nf()"]
   })
 }
