@@ -140,18 +140,28 @@ fn example_line(pieces: [ExamplePiece]) -> Text {
   line
 }
 
+// How a line of an example is put in the source.
+data Margin { is_tight: Bool, plain_above: List<ExamplePiece>? }
+
+fn source_lines(line: Str, margin: Margin) -> List<Text> {
+  gap = if margin.is_tight and not line.starts_with(" ") { "" } else { " " }
+  plain = margin.plain_above else return ["///{gap}{line}"]
+  ["//{example_line(plain).trim_start_chars("/")}", "///{gap}{line}"]
+}
+
 test "an example goes from the source to the page as it was written" (
   title: List<ExamplePiece>,
-  written: List<List<ExamplePiece>>,
+  written: List<(List<ExamplePiece>, Margin)>,
   has_crlf: Bool,
 ) {
-  lines = written.map(pieces => example_line(pieces))
+  lines = written.map(((pieces, _)) => example_line(pieces))
   caption = example_line(title)
   most_backticks = lines.map(line => line.count("`")).max() else 0
   fence = "`".repeat(max(3, max(most_backticks, caption.count("`")) + 1))
-  comment = ["Before.", "{fence} {caption}"] + lines + [fence, "@param a after"]
-  text =
-    (comment.map(line => "  /// {line}") + ["fn f(a)"]).join(if has_crlf { "\r\n" } else { "\n" })
+  comment = ["/// Before.", "/// {fence} {caption}"]
+    + written.flat_map(((pieces, margin)) => source_lines(example_line(pieces), margin))
+    + ["/// {fence}", "/// @param a after"]
+  text = (comment.map(line => "  {line}") + ["fn f(a)"]).join(if has_crlf { "\r\n" } else { "\n" })
   loaded = reference.of([text])
   html = page(Site(loaded.library), loaded.library.top()).into_text()
   expect loaded.warnings.is_empty()
