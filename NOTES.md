@@ -40,7 +40,7 @@
 - A line ends with LF, CR LF or a CR alone. Several CRs before an LF end just one line.
 - There are no overloads. A name that's declared twice in a scope or a parameter list is an error.
 - The first error ends the run, and no warnings are printed with it.
-- Four slashes are a plain comment.
+- Four slashes are a plain comment, except inside an example, where `///// a` shows as `// a`.
 - An unclosed example stops at its comment's last line, so a plain comment below that is outside it.
 - Code in a sentence ends at the next run of just as many backticks. If its paragraph has none, the
   opening ones are shown as they are.

@@ -19,10 +19,10 @@ pub data Tokens {
 const name_bytes = ascii_set_where(c => c is 'a'..='z' | 'A'..='Z' | '0'..='9' | '_')
 const symbol_bytes = ascii_set("\{}()<>,.:?")
 
-// Four or more slashes are a plain comment, and not documentation.
-fn documentation(line: Str) -> Str? {
+// Outside an example, four or more slashes are a plain comment, and not documentation.
+fn documentation(line: Str, is_in_example: Bool) -> Str? {
   text = try line.strip_prefix("///")
-  if text.starts_with("/") { none } else { text.trim_prefix(" ") }
+  if text.starts_with("/") and not is_in_example { none } else { text.trim_prefix(" ") }
 }
 
 fn is_ruled(line: Str) -> Bool { line.bytes.all(byte => byte is '/' | ' ' | '\t') }
@@ -55,7 +55,7 @@ fn Tokens.add_code(edit self, line: Str, place: Place, edit warnings: List<Warni
   var input = scan.new(line)
   while input.skip_to_token() is some(byte) {
     if input.rest.starts_with("//") {
-      if documentation(input.rest) is not none {
+      if documentation(input.rest, is_in_example: false) is not none {
         warnings.push(Warning { place, problem: :stray_comment })
       }
 
@@ -84,7 +84,7 @@ pub fn split(source: Str, file: Size, edit warnings: List<Warning>) -> Tokens {
   for index, line in lines {
     place = Place { file, line: index + 1 }
     code = line.trim_start()
-    if documentation(code) is some(text) {
+    if documentation(code, is_in_example: comment.fence is not none) is some(text) {
       comment.add(text, place)
     } else if code.is_empty() {
       comment.discard(edit warnings)
