@@ -217,3 +217,24 @@ test "an example keeps a line that has more than three slashes" with scenarios {
     expect between(page_after(source, []), "<pre><code>", "</code></pre>") == ["// set up\nf()"]
   })
 }
+
+test "a no-break space after the slashes hides no fence and no tag" with scenarios {
+  source = """
+    ////////
+    /// Does it.
+    //
+    ///\u{a0}```
+    ///// set up
+    // plain
+    /// @param y no
+    /// ```
+    ///\u{a0}@param x the input
+    ////////
+    fn f(x)
+    """
+  with_tool(() => {
+    html = page_after(source, [])
+    expect between(html, "<pre><code>", "</code></pre>") == ["// set up\n@param y no"]
+    expect between(html, "<p>", "</p>") == ["Does it.", "the input"]
+  })
+}
