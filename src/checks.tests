@@ -83,3 +83,8 @@ test "a link that can't work is reported on its line, wherever it's written" {
     """
   expect warnings_in(source).any(warning => warning.starts_with("{8 + lines_down}: "))
 }
+
+test "a no-break space is text, unless it's directly after the slashes" {
+  line = each(" \u{a0}@param a b", "\u{a0}\u{a0}@param a b", " \u{a0}```", " \u{a0}")
+  expect warnings_in("///{line}\nfn f(a)") == ["2: f has no @param for a"]
+}

@@ -119,7 +119,16 @@ test "no text in any part of a comment changes a page's tags" (pieces: List<Bait
   expect tags_around("x{pieces.map(piece => piece.text).join("")}") == tags_around("x")
 }
 
-type ExamplePiece = bait(Bait) | space | tab | name | link | slash | backtick | other(Char)
+type ExamplePiece =
+  | bait(Bait)
+  | space
+  | no_break
+  | tab
+  | name
+  | link
+  | slash
+  | backtick
+  | other(Char)
 
 fn example_line(pieces: [ExamplePiece]) -> Text {
   var line = ""
@@ -127,6 +136,7 @@ fn example_line(pieces: [ExamplePiece]) -> Text {
     line.add(match piece {
       :bait(bait) => "{bait.text}"
       :space => " "
+      :no_break => "\u{a0}"
       :tab => "\t"
       :name => " a b"
       :link => "\{@link gone}"
@@ -140,11 +150,19 @@ fn example_line(pieces: [ExamplePiece]) -> Text {
   line
 }
 
+// What's between the slashes and the text.
+table Gap  | text: Str {
+  space    | " "
+  no_break | "\u{a0}"
+  nothing  | ""
+}
+
 // How a line of an example is put in the source.
-data Margin { is_tight: Bool, plain_above: List<ExamplePiece>? }
+data Margin { gap: Gap, plain_above: List<ExamplePiece>? }
 
 fn source_lines(line: Str, margin: Margin) -> List<Text> {
-  gap = if margin.is_tight and not line.starts_with(" ") { "" } else { " " }
+  needs_gap = line.starts_with(" ") or line.starts_with("\u{a0}")
+  gap = if needs_gap and margin.gap == :nothing { " " } else { margin.gap.text }
   plain = margin.plain_above else return ["///{gap}{line}"]
   ["//{example_line(plain).trim_start_chars("/")}", "///{gap}{line}"]
 }

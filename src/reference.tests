@@ -179,6 +179,17 @@ test "the way that lines end changes no page and no warning" (seed: u64, scale: 
   expect of(sketch.files.map(lines => lines.join(ending))) == of(sketch.sources())
 }
 
+test "a no-break space after the slashes changes no page and no warning" (seed: u64, scale: Scale) {
+  sketch = sketches.generate(seed, scale)
+  changed = sketch.files.map(lines => {
+    lines
+      .map(line => if line.starts_with("/// ") { "///\u{a0}{line[4..]}" } else { line })
+      .join("\n")
+  })
+
+  expect of(changed) == of(sketch.sources())
+}
+
 const sample: [u8] = embed "../example/shapes.api"
 
 test "a damaged source is refused or has sound pages" (position: u16, new_byte: u8?) {
