@@ -17,8 +17,6 @@
 - **Should `build` know which files it made?** For now it replaces any file that has a page's name,
   such as an `index.html` that I wrote by hand, and leaves the pages of deleted types, whose links
   may be dead. With a mark in each page, it could refuse the first and remove the second.
-- **Is a no-break space a space?** For now only ASCII spaces are. So with one just after the slashes,
-  a `@param` or a fence is read as description, and a parent's text may be shown with no warning.
 - **Should a label show code and links?** For now it's plain text: backticks are shown as they are,
   and a link in it gets a warning.
 
@@ -41,6 +39,7 @@
 - There are no overloads. A name that's declared twice in a scope or a parameter list is an error.
 - The first error ends the run, and no warnings are printed with it.
 - Four slashes are a plain comment, except inside an example, where `///// a` shows as `// a`.
+- One no-break space directly after the three slashes counts as a space. Anywhere else, it's text.
 - An unclosed example stops at its comment's last line, so a plain comment below that is outside it.
 - Code in a sentence ends at the next run of just as many backticks. If its paragraph has none, the
   opening ones are shown as they are.

@@ -18,11 +18,13 @@ pub data Tokens {
 
 const name_bytes = ascii_set_where(c => c is 'a'..='z' | 'A'..='Z' | '0'..='9' | '_')
 const symbol_bytes = ascii_set("\{}()<>,.:?")
+const no_break_space = "\u{a0}"
 
 // Outside an example, four or more slashes are a plain comment, and not documentation.
 fn documentation(line: Str, is_in_example: Bool) -> Str? {
   text = try line.strip_prefix("///")
-  if text.starts_with("/") and not is_in_example { none } else { text.trim_prefix(" ") }
+  if text.starts_with("/") and not is_in_example { return none }
+  text.strip_prefix(no_break_space) else text.trim_prefix(" ")
 }
 
 fn is_ruled(line: Str) -> Bool { line.bytes.all(byte => byte is '/' | ' ' | '\t') }
