@@ -238,3 +238,47 @@ test "a no-break space after the slashes hides no fence and no tag" with scenari
     expect between(html, "<p>", "</p>") == ["Does it.", "the input"]
   })
 }
+
+const file_type = `
+  type File {
+    /// Opens it.
+    /// @param path where it is
+    /// @param mode how to open it
+    fn open(path, mode)
+  }
+
+  `
+
+test "text that's inherited from a longer list of parameters is reported" with scenarios {
+  with_tool(() => {
+    html = page_after(
+      file_type + "type Temp : File \{\n  fn open(mode)\n}\n",
+      [
+        "8: warning: Temp.open inherits the text for mode from path in File.open, whose parameters differ",
+      ],
+      "Temp",
+    )
+    expect outline(html).last() == "where it is (from path in [File.html#open File.open])"
+  })
+}
+
+test "text that's inherited by a parameter that has moved is reported" with scenarios {
+  swapped = "type Swapped : File \{\n  /// @param mode its own text\n  fn open(mode, path)\n}\n"
+  with_tool(() => {
+    _ = page_after(file_type + swapped, [
+      "9: warning: Swapped.open inherits the text for path from mode in File.open, whose parameters differ",
+    ])
+  })
+}
+
+test "a parameter that's only renamed, is kept or has its own text isn't reported" with scenarios {
+  children = `
+    type Renamed : File { fn open(place, how) }
+    type Shorter : File { fn open(path) }
+    type Temp : File {
+      /// @param mode its own text
+      fn open(mode)
+    }
+    `
+  with_tool(() => { _ = page_after(file_type + children, []) })
+}
