@@ -148,6 +148,26 @@ fn warnings_about(library: Library, id: Id) -> List<Warning> {
     }
   }
 
+  // So is a parameter that shows another's text, from a list of another length or with its name in
+  // it.
+  claim if declared.kind is :function(signature) {
+    every at, row in entries.of(library, id).parameters {
+      if row.passage is some(passage)
+          and library.declarations.get(Int(passage.author))?.kind is some(:function(theirs))
+          and theirs.parameters.get(at) is some(other)
+          and other.name != row.name
+          and (theirs.parameters.size != signature.parameters.size
+            or theirs.parameters.any(each => each.name == row.name)) {
+        any warning in result {
+          warning.place == declared.place
+            and warning.problem is :doubtful_text(parameter, _, written_for, _)
+            and parameter == row.name
+            and written_for == other.name
+        }
+      }
+    }
+  }
+
   declaration = library.declarations[id]
   name = library.full_name(id)
   var found = List<Warning>()

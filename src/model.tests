@@ -277,8 +277,25 @@ fn gaps(sketch: Sketch, function: Item) -> List<Text> {
   }
 }
 
+// Text that was written for another name is only trusted if the parameter seems just to be renamed.
+fn doubtful_texts(sketch: Sketch, function: Item) -> List<Text> {
+  var messages = List<Text>()
+  for at, name in function.parameters {
+    author = author_of(sketch, function, :position(at)) else continue
+    others = author.parameters[..at] + author.parameters[at + 1..]
+    is_renamed = author.parameters.size == function.parameters.size and not others.has(name)
+    if author.parameters[at] == name or is_renamed { continue }
+    source = "{author.parameters[at]} in {author.full_name()}"
+    messages.push(
+      "{function.full_name()} inherits the text for {name} from {source}, whose parameters differ"
+    )
+  }
+
+  messages
+}
+
 fn declaration_complaints(sketch: Sketch, item: Item) -> List<Text> {
-  if item.form == :function { return gaps(sketch, item) }
+  if item.form == :function { return gaps(sketch, item) + doubtful_texts(sketch, item) }
   unknown = item.parents.filter(name => named_type(sketch, item, name) is none)
   var messages = unknown.map(name => "the parent {name} isn't a type that's in scope")
   if ancestors(sketch, item).any(ancestor => ancestor.path == item.path) {

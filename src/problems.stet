@@ -29,6 +29,7 @@ pub type Problem =
   | missing_description(function: Text)
   | missing_parameter(parameter: Text, function: Text)
   | missing_result(function: Text)
+  | doubtful_text(parameter: Text, function: Text, written_for: Text, author: Text)
 
 pub fn Problem.message(self) -> Text {
   match self {
@@ -54,5 +55,8 @@ pub fn Problem.message(self) -> Text {
     :missing_description(function) => "{function} has no description"
     :missing_parameter(parameter, function) => "{function} has no @param for {parameter}"
     :missing_result(function) => "{function} has no @returns for its result"
+    :doubtful_text(parameter, function, written_for, author) =>
+      "{function} inherits the text for {parameter} from {written_for} in {author}, "
+        + "whose parameters differ"
   }
 }
