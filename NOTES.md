@@ -5,10 +5,6 @@
   any example. So if an example is unclosed, its function is commented out, and the next function's
   comment follows with no blank line, the two comments become one. That's the one exception to
   rule 8, and the unclosed example gets a warning, unless a fence in the second comment closes it.
-- **What does a function override when the parameter counts differ?** The spec only says that
-  parameters are matched by position. For now the name alone decides, and the positions that both
-  functions have are inherited. The page says which parameter each text was written for. So below
-  `open(path, mode)`, the `mode` of `open(mode)` gets the text for `path`, with no warning.
 - **Which parent wins when several describe a function?** For now the nearest ancestor does, and
   among equally near ones, the one that's listed first. So in `type C : A, B`, A's words win even if
   B inherits from A and rewrote them. The alternative is that a type never beats its own descendant.
@@ -32,11 +28,14 @@
 6. If a comment no longer matches its function, I'm told the file and the line.
 7. Nothing in a comment can become markup or a script on a page.
 8. A comment never describes a function below the one that I commented out.
+9. If a parameter inherits another's text from a list of another length, or one that has its name
+   elsewhere, I'm told the file and the line.
 
 ## Other rules
 - Names are ASCII letters, digits and underscores. No word is reserved, so `type` can be a parameter.
 - A line ends with LF, CR LF or a CR alone. Several CRs before an LF end just one line.
 - There are no overloads. A name that's declared twice in a scope or a parameter list is an error.
+- A function overrides its ancestors' functions of the same name, whatever their parameters are.
 - The first error ends the run, and no warnings are printed with it.
 - Four slashes are a plain comment, except inside an example, where `///// a` shows as `// a`.
 - One no-break space directly after the three slashes counts as a space. Anywhere else, it's text.

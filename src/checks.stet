@@ -128,6 +128,34 @@ fn gaps(entry: Entry, signature: Signature, function: Str) -> List<Problem> {
   found
 }
 
+// Text is inherited by position. That suits a parameter that was only renamed, and is in doubt if
+// one was added, dropped or moved.
+fn doubtful_text(library: Library, entry: Entry, position: Int, function: Str) -> Problem? {
+  // Another's text is never trusted if it's from a list of another length, or one with this name.
+  claim if entry.parameters.get(position) is some(heir)
+      and heir.passage is some(passage)
+      and library.declarations.get(Int(passage.author))?.kind is some(:function(source))
+      and source.parameters.get(position) is some(other)
+      and other.name != heir.name
+      and (source.parameters.size != entry.parameters.size
+        or source.parameters.any(each => each.name == heir.name)) {
+    result is some(:doubtful_text(name, _, other_name, _))
+      and name == heir.name
+      and other_name == other.name
+  }
+
+  row = entry.parameters[position]
+  author = (try row.passage).author
+  :function(theirs) = library.declarations[author].kind else panic("only a function has parameters")
+  written_for = theirs.parameters[position].name
+  if written_for == row.name { return none }
+  if theirs.parameters.size == entry.parameters.size and theirs.position_of(row.name) is none {
+    return none
+  }
+
+  :doubtful_text(row.name, function, written_for, library.full_name(author))
+}
+
 fn warnings_about(library: Library, id: Id) -> List<Warning> {
   spec declared = library.declarations[id]
   spec full_name = library.full_name(id)
@@ -148,22 +176,11 @@ fn warnings_about(library: Library, id: Id) -> List<Warning> {
     }
   }
 
-  // So is a parameter that shows another's text, from a list of another length or with its name in
-  // it.
+  // So is doubtful text, for each of its parameters.
   claim if declared.kind is :function(signature) {
-    every at, row in entries.of(library, id).parameters {
-      if row.passage is some(passage)
-          and library.declarations.get(Int(passage.author))?.kind is some(:function(theirs))
-          and theirs.parameters.get(at) is some(other)
-          and other.name != row.name
-          and (theirs.parameters.size != signature.parameters.size
-            or theirs.parameters.any(each => each.name == row.name)) {
-        any warning in result {
-          warning.place == declared.place
-            and warning.problem is :doubtful_text(parameter, _, written_for, _)
-            and parameter == row.name
-            and written_for == other.name
-        }
+    every at in 0..signature.parameters.size {
+      if doubtful_text(library, entries.of(library, id), at, full_name) is some(problem) {
+        result.has(Warning { place: declared.place, problem })
       }
     }
   }
@@ -181,8 +198,14 @@ fn warnings_about(library: Library, id: Id) -> List<Warning> {
   }
 
   if declaration.kind is :function(signature) {
-    missing = gaps(entries.of(library, id), signature, name)
+    entry = entries.of(library, id)
+    missing = gaps(entry, signature, name)
     found.append(missing.map(problem => Warning { place: declaration.place, problem }))
+    for at in 0..entry.parameters.size {
+      if doubtful_text(library, entry, at, name) is some(problem) {
+        found.push(Warning { place: declaration.place, problem })
+      }
+    }
   }
 
   found

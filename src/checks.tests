@@ -53,6 +53,7 @@ test "what's missing is reported, unless it's inherited" {
     "3: Base.f has no @returns for its result",
     "4: Base.g isn't documented",
     "9: Child.f has no @param for added",
+    "9: Child.f inherits the text for renamed from a in Base.f, whose parameters differ",
   ]
 }
 
