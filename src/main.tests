@@ -282,3 +282,11 @@ test "a parameter that's only renamed, is kept or has its own text isn't reporte
     `
   with_tool(() => { _ = page_after(file_type + children, []) })
 }
+
+test "a color code in a tag's name doesn't reach the terminal" with scenarios {
+  with_tool(() => {
+    _ = page_after("/// Does it.\n/// @foo\u{1b}[31m red\nfn f()\n", [
+      `2: warning: @foo\x1b[31m isn't a tag: the tags are @param, @returns and @see`,
+    ])
+  })
+}
