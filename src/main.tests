@@ -290,3 +290,49 @@ test "a color code in a tag's name doesn't reach the terminal" with scenarios {
     ])
   })
 }
+
+// Returns what's printed when `text` is in each place that a warning quotes.
+fn messages_about(text: Str, command: Str) -> Text {
+  write_file(
+    "warned.api",
+    """
+      /// @tag{text}z
+      /// @param empty{text}z
+      /// @param gone{text}z \{@link broken{text}z}
+      /// @param gone{text}z again
+      /// @see broken{text}z \{@link inner{text}z}
+      fn f()
+      """,
+  )
+  run_command("{command} warned.api").stderr
+}
+
+test "every control character in a warning or an error is shown in hex" with scenarios {
+  (first, last) = each((0x00, 0x1f), (0x7f, 0x9f))
+  command = each("check", "build -o docs")
+  with_tool(() => {
+    harmless = messages_about("é[31m", command)
+    expect harmless.count("é") == 7
+    for code in first..=last {
+      control = Char.of(u32(code)) else panic("it's below the surrogates")
+      shown = "\\x{code.hex(2)}"
+
+      // These end a word or a line, so no message can quote them.
+      if control is '\t' | '\n' | '\r' { continue }
+      expect messages_about("{control}[31m", command) == harmless.replace("é", shown)
+
+      // In code, a form feed is a space.
+      if control == '\u{c}' { continue }
+      write_file("bad.api", "fn {control}[31m")
+      expect run_command("{command} bad.api").stderr
+        == "bad.api:1: error: unexpected character '{shown}'\n"
+    }
+  })
+}
+
+test "a source's name can't color the terminal either" with scenarios {
+  with_tool(() => {
+    write_file("\u{1b}[31m.api", each("fn f()", "fn ("))
+    expect run_command("check \u{1b}[31m.api").stderr.starts_with(`\x1b[31m.api:1: `)
+  })
+}
