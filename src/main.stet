@@ -34,6 +34,20 @@ data Stop { outcome: Outcome, message: Text }
 
 fn located(sources: Sources, place: Place) -> Text { "{sources[place.file].text()}:{place.line}" }
 
+// A message may quote a source, and io.print_error alone would let its color codes through.
+fn print_message(message: Str) {
+  var shown = ""
+  for char in message.chars {
+    if char is '\u{0}'..='\u{1f}' | '\u{7f}'..='\u{9f}' {
+      shown.add("\\x{Int(char).hex(2)}")
+    } else {
+      shown.push_char(char)
+    }
+  }
+
+  io.print_error(shown)
+}
+
 // Reads the sources, and prints their warnings.
 fn load(sources: Sources) -> Reference {
   // A source that can't be read, or that has an error, is never passed over.
@@ -53,7 +67,7 @@ fn load(sources: Sources) -> Reference {
   }
 
   for warning in loaded.warnings {
-    io.print_error("{located(sources, warning.place)}: warning: {warning.problem.message()}")
+    print_message("{located(sources, warning.place)}: warning: {warning.problem.message()}")
   }
 
   loaded
@@ -106,7 +120,7 @@ fn run(command: Command) -> Outcome {
 fn main() -> u8 {
   options = cli.read<Options>("refdoc") catch e { return cli.report(e) }
   outcome = run(options.command) catch stop {
-    io.print_error(stop.message)
+    print_message(stop.message)
     stop.outcome
   }
 
