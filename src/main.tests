@@ -336,3 +336,28 @@ test "a source's name can't color the terminal either" with scenarios {
     expect run_command("check \u{1b}[31m.api").stderr.starts_with(`\x1b[31m.api:1: `)
   })
 }
+
+test "a parent that rewrote a description beats the grandparent" with scenarios {
+  source = `
+    type Collection {
+      /// Adds it somewhere.
+      /// @param item what to add
+      fn add(item)
+    }
+    type List : Collection {
+      /// Inserts it.
+      /// @param index where it goes
+      /// @param item what to insert
+      fn add(index, item)
+    }
+    type Mid : List
+    type Deque : PARENTS {
+      fn add(index, item)
+    }
+    `
+  parents = each("Collection, List", "Mid, Collection")
+  with_tool(() => {
+    html = page_after(source.replace("PARENTS", parents), [], "Deque")
+    expect outline(html).has("Inserts it. (from [List.html#add List.add])")
+  })
+}
