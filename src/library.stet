@@ -143,6 +143,13 @@ spec fn Library.reaches(self, from: Id, ancestor: Id, steps: Int) -> Bool {
   }
 }
 
+// Whether going to a parent one or more times can lead from `from` to `ancestor`.
+spec fn Library.descends(self, from: Id, ancestor: Id) -> Bool {
+  any child: Id, steps: Int {
+    @reaches(from, child, steps) and @parents_of(child).has(ancestor)
+  }
+}
+
 // `known`, and then each of `ids` that's new.
 spec fn with_new(known: [Id], ids: [Id]) -> [Id] {
   last = ids.last() else return known
@@ -168,6 +175,13 @@ pub fn Library.lineage(self, from: Id) -> List<Id> {
   claim every at, id in result { @reaches(from, id, at) }
   claim every id: Id, steps: Size {
     if @reaches(from, id, steps) { result.has(id) }
+  }
+
+  // Without a cycle, no type comes before its own descendant.
+  claim if (every id in result { not @descends(id, id) }) {
+    every later in 0..result.size {
+      every earlier in 0..later { not @descends(result[later], result[earlier]) }
+    }
   }
 
   // None comes before one that's nearer.

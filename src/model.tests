@@ -43,10 +43,29 @@ pub fn ancestors(sketch: Sketch, child: Item) -> List<Item> {
   found
 }
 
-// Everything with this name that a scope has or inherits, nearest first.
+fn is_parent(sketch: Sketch, parent: Item, child: Item) -> Bool {
+  child.parents.any(name => named_type(sketch, child, name)?.path == parent.path)
+}
+
+// A type and its ancestors, in the order that they're asked for a member.
+fn precedence(sketch: Sketch, child: Item) -> List<List<Text>> {
+  var order: List<List<Text>> = [child.path]
+  var waiting = ancestors(sketch, child).filter(item => item.path != child.path)
+  while not waiting.is_empty() {
+    free = waiting.find_where(item => {
+      not waiting.any(other => other.path != item.path and is_parent(sketch, item, other))
+    })
+
+    order.push(waiting.remove(free else 0).path)
+  }
+
+  order
+}
+
+// Everything with this name that a scope has or inherits, in order of precedence.
 fn members(sketch: Sketch, scope: [Text], name: Text) -> List<Item> {
   var owners: List<List<Text>> = [copy scope]
-  if find(sketch, scope) is some(item) { owners += ancestors(sketch, item).map(each => each.path) }
+  if find(sketch, scope) is some(item) { owners = precedence(sketch, item) }
   owners.filter_map(owner => find(sketch, owner + [name]))
 }
 

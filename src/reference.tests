@@ -47,15 +47,30 @@ fn source_of(classes: [Class], extra: Str) -> Text {
   source
 }
 
-// The model: follows every path through the parents, shortest first, until `says` has an answer.
-fn nearest(classes: [Class], start: Int, says: fn(Int, Method) -> Text?) -> Text {
-  var level: List<Int> = [start]
+// The model: follows every path through the parents, shortest first, and then lets children go
+// ahead.
+fn asking_order(classes: [Class], start: Int) -> List<Int> {
+  var found: List<Int> = [start]
   for _ in classes {
-    for slot in level {
-      if classes[slot].method is some(method) and says(slot, method) is some(text) { return text }
-    }
+    found =
+      distinct(found + found.flat_map(slot => classes[slot].parents.map(parent => Int(parent))))
+  }
 
-    level = level.flat_map(slot => distinct(classes[slot].parents).map(parent => Int(parent)))
+  var order: List<Int> = [start], waiting = copy found[1..]
+  while not waiting.is_empty() {
+    free = waiting.find_where(slot => {
+      waiting.all(other => other == slot or classes[other].parents.all(parent => parent != slot))
+    })
+
+    order.push(waiting.remove(free else 0))
+  }
+
+  order
+}
+
+fn first_said(classes: [Class], start: Int, says: fn(Int, Method) -> Text?) -> Text {
+  for slot in asking_order(classes, start) {
+    if classes[slot].method is some(method) and says(slot, method) is some(text) { return text }
   }
 
   "Not documented."
@@ -64,7 +79,7 @@ fn nearest(classes: [Class], start: Int, says: fn(Int, Method) -> Text?) -> Text
 // Returns what the page should say about f, in order.
 fn expected_texts(classes: [Class], start: Int, own: Method) -> List<Text> {
   var texts = List<Text>()
-  texts.push(nearest(classes, start, (slot, method) => if method.is_described {
+  texts.push(first_said(classes, start, (slot, method) => if method.is_described {
     "[T{slot}]"
   } else {
     none
@@ -72,13 +87,13 @@ fn expected_texts(classes: [Class], start: Int, own: Method) -> List<Text> {
 
   for position, name in distinct(own.declared) {
     texts.push(name.name)
-    texts.push(nearest(classes, start, (slot, method) => {
+    texts.push(first_said(classes, start, (slot, method) => {
       "[T{slot} tag {try method.tags.find(try distinct(method.declared).get(position))}]"
     }))
   }
 
   if own.has_result {
-    texts.push(nearest(classes, start, (slot, method) => {
+    texts.push(first_said(classes, start, (slot, method) => {
       if method.has_result and method.has_returns { "[T{slot} result]" } else { none }
     }))
   }
