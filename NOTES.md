@@ -5,9 +5,6 @@
   any example. So if an example is unclosed, its function is commented out, and the next function's
   comment follows with no blank line, the two comments become one. That's the one exception to
   rule 8, and the unclosed example gets a warning, unless a fence in the second comment closes it.
-- **Which parent wins when several describe a function?** For now the nearest ancestor does, and
-  among equally near ones, the one that's listed first. So in `type C : A, B`, A's words win even if
-  B inherits from A and rewrote them. The alternative is that a type never beats its own descendant.
 - **Should a type inherit its parent's description?** The spec speaks of functions, so for now it
   doesn't: what's said of every Shape seldom describes a Circle.
 - **Should `build` know which files it made?** For now it replaces any file that has a page's name,
@@ -30,6 +27,7 @@
 8. A comment never describes a function below the one that I commented out.
 9. If a parameter inherits another's text from a list of another length, or one that has its name
    elsewhere, I'm told the file and the line.
+10. Without a cycle, a type's words never beat those of its own descendant.
 
 ## Other rules
 - Names are ASCII letters, digits and underscores. No word is reserved, so `type` can be a parameter.

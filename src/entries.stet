@@ -29,14 +29,14 @@ fn Function.returns(self) -> Passage? {
   Passage { author: @id, paragraphs: [tag.text] }
 }
 
-// In the next three functions, `line` is a function and then those it overrides, nearest first.
+// In the next three functions, `line` is a function and then those it overrides, in turn.
 fn description(line: [Function]) -> Passage? {
   claim (result is none) == line.all(each => each.comment.description.is_empty())
 
-  // A function's description is used whole, unless a nearer function has one.
+  // A function's description is used whole, unless an earlier function has one.
   claim every at in 0..line.size {
     if not line[at].comment.description.is_empty()
-        and (every nearer in 0..at { line[nearer].comment.description.is_empty() }) {
+        and (every earlier in 0..at { line[earlier].comment.description.is_empty() }) {
       result is some(found)
         and found.author == line[at].id
         and found.paragraphs == line[at].comment.description
@@ -58,7 +58,7 @@ fn parameter(line: [Function], position: Int) -> Passage? {
   // Only the position counts, so the names in different functions are never compared.
   claim every at in 0..line.size {
     if written_for(line[at], position) is some(text)
-        and (every nearer in 0..at { written_for(line[nearer], position) is none }) {
+        and (every earlier in 0..at { written_for(line[earlier], position) is none }) {
       result is some(found) and found.author == line[at].id and found.paragraphs == [text]
     }
   }
@@ -76,7 +76,7 @@ fn returns(line: [Function]) -> Passage? {
 
   claim every at in 0..line.size {
     if written_for_result(line[at]) is some(text)
-        and (every nearer in 0..at { written_for_result(line[nearer]) is none }) {
+        and (every earlier in 0..at { written_for_result(line[earlier]) is none }) {
       result is some(found) and found.author == line[at].id and found.paragraphs == [text]
     }
   }
@@ -131,7 +131,7 @@ spec fn namesakes(library: Library, owners: [Id], name: Text) -> [Id] {
   owners.filter_map(owner => library.declarations.get(Int(owner))?.members.get(name))
 }
 
-// The functions of this one's name in its type, and then in that type's ancestors, nearest first.
+// The functions of this one's name in its type, and then in that type's ancestors, in turn.
 spec fn authors_for(library: Library, function: Id) -> [Id] {
   declaration = library.declarations.get(Int(function)) else return []
   scope = declaration.scope else return []
@@ -146,7 +146,7 @@ spec fn is_as_declared(function: Function, library: Library) -> Bool {
     and identical(function.comment, declaration.comment else no_comment)
 }
 
-// Returns the function and then those that it overrides, nearest first.
+// Returns the function and then those that it overrides, in the order of its type's lineage.
 fn line_of(library: Library, function: Id) -> List<Function> {
   claim result.first()?.id == function
   claim result.map(each => each.id) == authors_for(library, function)
@@ -220,7 +220,7 @@ pub fn of(library: Library, function: Id) -> Entry {
 
   claim keeps_own(result.returns, library, function, :result)
 
-  // Each part is from the function itself, or else from the nearest ancestor that has it.
+  // Each part is from the function itself, or else from the first in the lineage that has it.
   spec authors = authors_for(library, function)
   claim is_from_first(result.description, library, authors, :description)
   claim every at, row in result.parameters {

@@ -48,7 +48,7 @@ test "only the gaps are filled" {
     == ["Copies. (Base.copy)", "a: source (Base.copy)", "mine (T.copy)"]
 }
 
-test "each part comes from the nearest ancestor that has it" {
+test "each part comes from the first ancestor that has it" {
   source = base + `
     type Left : Base
     type Right : Base {

@@ -1,5 +1,5 @@
 // All the declarations of all the sources, as a tree of scopes.
-part proofs/library
+part lineage, proofs/library, proofs/lineage
 
 import ./comments { Comment }
 import ./problems { Place }
@@ -143,10 +143,13 @@ spec fn Library.reaches(self, from: Id, ancestor: Id, steps: Int) -> Bool {
   }
 }
 
+// A path's length. An Int alone would limit it to 64 bits, and then two paths couldn't be joined.
+spec data Steps { count: Int }
+
 // Whether going to a parent one or more times can lead from `from` to `ancestor`.
 spec fn Library.descends(self, from: Id, ancestor: Id) -> Bool {
-  any child: Id, steps: Int {
-    @reaches(from, child, steps) and @parents_of(child).has(ancestor)
+  any child: Id, steps: Steps {
+    @reaches(from, child, steps.count) and @parents_of(child).has(ancestor)
   }
 }
 
@@ -165,54 +168,49 @@ spec fn Library.listed_by(self, from: Id, children: [Id]) -> [Id] {
 
 // Returns the declaration and then its ancestors, nearest first. Of those that are equally near,
 // the one that's listed first comes first. Each comes once, even if the parents form a cycle.
-pub fn Library.lineage(self, from: Id) -> List<Id> {
-  claim result.first() == from
+pub fn Library.nearest_first(self, from: Id) -> Set<Id> {
+  claim result.keys().first() == from
   claim every later in 0..result.size {
-    every earlier in 0..later { result[earlier] != result[later] }
+    every earlier in 0..later { result.keys()[earlier] != result.keys()[later] }
   }
 
   // It has only ancestors, and has all of them.
-  claim every at, id in result { @reaches(from, id, at) }
+  claim every at, id in result.keys() { @reaches(from, id, at) }
   claim every id: Id, steps: Size {
     if @reaches(from, id, steps) { result.has(id) }
-  }
-
-  // Without a cycle, no type comes before its own descendant.
-  claim if (every id in result { not @descends(id, id) }) {
-    every later in 0..result.size {
-      every earlier in 0..later { not @descends(result[later], result[earlier]) }
-    }
   }
 
   // None comes before one that's nearer.
   claim every later in 0..result.size {
     every earlier in 0..later {
       every steps: Size {
-        if @reaches(from, result[later], steps) { @reaches(from, result[earlier], steps) }
+        if @reaches(from, result.keys()[later], steps) {
+          @reaches(from, result.keys()[earlier], steps)
+        }
       }
     }
   }
 
   // Ties go to the parents of the earlier type, and then to the parent that's listed first.
-  claim result == @listed_by(from, result)
+  claim result.keys() == @listed_by(from, result.keys())
 
-  var found: List<Id> = [from], seen = Set.of([from]), at = 0
+  var found = Set.of([from]), at = 0
   spec var depths: [Int] = [0]
   while at < found.size {
-    invariant @has_searched(from, found, depths, at) and found == @listed_by(from, found[..at])
-    invariant every id: Id { seen.has(id) == found.has(id) }
+    invariant @has_searched(from, found.keys(), depths, at)
+      and found.keys() == @listed_by(from, found.keys()[..at])
 
-    spec before = found
-    spec parents = @parents_of(found[at])
-    for position, parent in @declarations[found[at]].parents {
-      invariant @has_searched(from, found, depths, at) and before.is_prefix_of(found)
-      invariant found == with_new(before, parents[..position])
-      invariant every id: Id { seen.has(id) == found.has(id) }
-      invariant every id in parents[..position] { has_within(found, depths, id, depths[at] + 1) }
+    spec before = found.keys()
+    spec parents = @parents_of(found.keys()[at])
+    for position, parent in @declarations[found.key_at(at)].parents {
+      invariant @has_searched(from, found.keys(), depths, at) and before.is_prefix_of(found.keys())
+      invariant found.keys() == with_new(before, parents[..position])
+      invariant every id in parents[..position] {
+        has_within(found.keys(), depths, id, depths[at] + 1)
+      }
 
-      if seen.add(parent) {
+      if found.add(parent) {
         prove parents.has(parent) and @reaches(from, parent, depths[at] + 1)
-        found.push(parent)
         spec depths = depths + [depths[at] + 1]
       }
     }
@@ -220,7 +218,7 @@ pub fn Library.lineage(self, from: Id) -> List<Id> {
     at += 1
   }
 
-  proof search_is_nearest_first(self, from, found, depths)
+  proof search_is_nearest_first(self, from, found.keys(), depths)
   found
 }
 

@@ -28,7 +28,7 @@ spec fn is_named(library: Library, id: Id, name: Str) -> Bool {
   library.declarations.get(Int(id)) is some(found) and found.name == name
 }
 
-// Returns a scope's own member with this name, or else that of its nearest ancestor that has one.
+// Returns a scope's own member with this name, or else the first one in its lineage.
 fn member(library: Library, scope: Id, name: Str) -> Id? {
   claim result == first_member(library, library.lineage(scope), name)
   claim if library.declarations[scope].members.get(name) is some(own) { result == own }
@@ -164,7 +164,7 @@ pub fn connect_parents(edit library: Library, edit warnings: List<Warning>) {
   }
 
   for id: Id, each in library.declarations {
-    if library.lineage(id).any(ancestor => library.declarations[ancestor].parents.has(id)) {
+    if library.nearest_first(id).any(ancestor => library.declarations[ancestor].parents.has(id)) {
       warnings.push(Warning { place: each.place, problem: :own_ancestor(library.full_name(id)) })
     }
   }

@@ -81,10 +81,28 @@ test "parents may come later, and are reported if they're missing or form a cycl
   ]
 }
 
+fn lineage_of_d(source: Str) -> Text {
+  library = reference.of([source]).library
+  library.lineage(id_of(library, "D")).map(id => library.full_name(id)).join(" ")
+}
+
 test "ancestors come nearest first, and once each" {
-  library = reference.of(["type A\ntype B : A\ntype C : A\ntype D : B, C"]).library
-  expect library.lineage(id_of(library, "D")).map(id => library.full_name(id))
-    == ["D", "B", "C", "A"]
+  expect lineage_of_d("type A  type B : A  type C : A  type D : B, C") == "D B C A"
+}
+
+test "an ancestor waits for its descendants" {
+  expect lineage_of_d("type A  type B : A  type C : B  type D : C, A") == "D C B A"
+  expect lineage_of_d("type A  type B : A, A  type C  type D : A, B, C") == "D B A C"
+}
+
+test "a cycle is entered at its first type, once no other is free" {
+  expect lineage_of_d("type A : B  type B : A  type C  type D : A, B, C") == "D C A B"
+  expect lineage_of_d("type A : A, D  type B  type D : A, B") == "D A B"
+}
+
+test "a link leads to the member that replaced an ancestor's" {
+  library = reference.of(["type A \{ fn f() }  type B : A \{ fn f() }  type D : A, B"]).library
+  expect target_in(library, id_of(library, "D"), each("f", "D.f")) == "B.f"
 }
 
 test "a name means what the model says, from every declaration" (seed: u64, scale: Scale) {

@@ -31,6 +31,14 @@ awk 'BEGIN {
 expect_build ancestors 2001 0
 grep -qF 'From the root' ancestors/T1999.html
 
+# Each type lists the root first, so the root has to wait for the whole chain.
+awk 'BEGIN {
+  print "type T0 {\n/// From the root.\nfn f() }\ntype T1 : T0 {\n/// Rewritten.\nfn f() }"
+  for (t = 2; t < 2000; t++) print "type T" t " : T0, T" (t - 1) " { fn f() }"
+}' > shortcuts.api
+expect_build shortcuts 2001 0
+grep -qF 'Rewritten' shortcuts/T1999.html
+
 awk 'BEGIN {
   for (m = 0; m < 300; m++) print "/// {@link top}\nmodule m {"
   for (m = 0; m < 300; m++) print "}"

@@ -1,4 +1,5 @@
-// Why Library.lineage is nearest first. `depths` has the number of steps to each type in `found`.
+// Why Library.nearest_first has that order. `depths` has the number of steps to each type in
+// `found`.
 part of library
 
 spec fn has_within(found: [Id], depths: [Int], id: Id, limit: Int) -> Bool {

@@ -1,0 +1,194 @@
+// The order in which a type and its ancestors are asked for text and for members.
+part of library
+
+// A type's ancestors as they wait for their turn. Each is known by its position in `ids`.
+type Queue {
+  ids: Set<Id>,
+  taken: List<Id>,
+  is_waiting: List<Bool>,
+  // How often each is listed as a parent by the others that are waiting.
+  holds: List<Int>,
+  // Those that are waiting, and have no holds.
+  free: Heap<Int>,
+  // None before this one is waiting.
+  front: Size,
+}
+
+// The first of `ids` is the type itself, which doesn't wait.
+fn Queue.new(library: Library, take ids: Set<Id>) -> Queue {
+  require ids.size > 0
+  spec all = (old ids).keys()
+  claim result.is_sound(library) and result.ids.keys() == all and result.taken == [all[0]]
+
+  taken: List<Id> = [ids.key_at(0)]
+  var holds = List.filled(ids.size, 0)
+  for child in 1..ids.size {
+    invariant holds.size == all.size
+    invariant every at, id in all { holds[at] == library.holds_on(id, all[..child], taken) }
+
+    spec before = holds
+    spec parents = library.parents_of(all[child])
+    for done, parent in library.declarations[ids.key_at(child)].parents {
+      invariant holds.size == all.size
+      invariant every at, id in all {
+        holds[at] == before[at] + if at == child { 0 } else { parents[..done].count_of(id) }
+      }
+
+      if ids.position(parent) is some(at) and at != child { holds[at] += 1 }
+    }
+  }
+
+  var free = Heap<Int>()
+  for next in 1..ids.size {
+    invariant is_heap(free.items(), (a, b) => a < b)
+    invariant every at: Int {
+      free.items().count_of(at) == Int(1 <= at < next and holds.get(at) == 0)
+    }
+
+    if holds[next] == 0 { push(edit free, next) }
+  }
+
+  is_waiting = List.filled_by(ids.size, at => at > 0)
+  Queue { ids, taken, is_waiting, holds, free, front: 0 }
+}
+
+fn push(edit free: Heap<Int>, position: Int) {
+  proved require is_heap(free.items(), (a, b) => a < b)
+  claim is_heap(free.items(), (a, b) => a < b)
+  claim every at: Int {
+    free.items().count_of(at) == (old free).items().count_of(at) + Int(at == position)
+  }
+
+  free.push(position, (a, b) => a < b)
+}
+
+fn pop(edit free: Heap<Int>) -> Int? {
+  proved require is_heap(free.items(), (a, b) => a < b)
+  claim is_heap(free.items(), (a, b) => a < b)
+  claim every at: Int {
+    free.items().count_of(at) == (old free).items().count_of(at) - Int(result == at)
+  }
+
+  claim every at: Int {
+    if (old free).items().count_of(at) > 0 { result is some(first) and first <= at }
+  }
+
+  claim if result is some(first) { (old free).items().count_of(first) > 0 }
+
+  free.pop((a, b) => a < b)
+}
+
+fn Queue.take_next(edit self, library: Library) {
+  proved require @is_sound(library)
+  spec all = (old @ids).keys()
+  claim @is_sound(library) and @ids.keys() == all
+  claim library.next_after(old @taken, all) is some(next) and @taken == old @taken + [next]
+
+  while not @is_waiting[@front] { @front += 1 }
+  turn = pop(edit @free) else @front
+  id = @ids.key_at(turn)
+  prove @is_waiting[turn] and id == all[turn]
+  prove every at, each in all {
+    library.is_free(each, @taken, all) == (@is_waiting[at] and @holds[at] == 0)
+  }
+
+  prove library.next_after(@taken, all) == id
+  spec before = @holds
+  spec parents = library.parents_of(id)
+  prove every each in all {
+    if each != id {
+      library.holds_on(each, all, @taken + [id])
+        == library.holds_on(each, all, @taken) - parents.count_of(each)
+    }
+  } by {
+    taking_lifts_holds(library, each, all, @taken, id)
+  }
+
+  @is_waiting[turn] = false
+  @taken.push(id)
+  for done, parent in library.declarations[id].parents {
+    invariant @holds.size == all.size and lists_the_free(@free, @is_waiting, @holds)
+    invariant every at, each in all {
+      if @is_waiting[at] {
+        @holds[at] == library.holds_on(each, all, @taken) + parents[done..].count_of(each)
+      }
+    }
+
+    if @ids.position(parent) is some(at) and @is_waiting[at] {
+      @holds[at] -= 1
+      if @holds[at] == 0 { push(edit @free, at) }
+    }
+  }
+}
+
+// Whether a type is still waiting, and isn't a parent of another that is.
+spec fn Library.is_free(self, id: Id, taken: [Id], all: [Id]) -> Bool {
+  not taken.has(id) and every other in all {
+    other == id or taken.has(other) or not @parents_of(other).has(id)
+  }
+}
+
+spec fn Library.next_after(self, taken: [Id], all: [Id]) -> Id? {
+  all.first_where(id => @is_free(id, taken, all)) else all.first_where(id => not taken.has(id))
+}
+
+// Whether none of these has a parent besides the one after it.
+fn Library.is_chain(self, ids: Set<Id>) -> Bool {
+  claim if result { @is_linked(ids.keys()) }
+
+  for at in 0..ids.size {
+    for parent in @declarations[ids.key_at(at)].parents {
+      if at + 1 == ids.size or parent != ids.key_at(at + 1) { return false }
+    }
+  }
+
+  true
+}
+
+// Returns the declaration and then its ancestors. Those wait nearest first, and each turn goes to
+// the first that isn't a parent of another one still waiting, or to the first if a cycle leaves
+// none.
+pub fn Library.lineage(self, from: Id) -> List<Id> {
+  claim result.first() == from
+  claim every later in 0..result.size {
+    every earlier in 0..later { result[earlier] != result[later] }
+  }
+
+  // It has only ancestors, and has all of them.
+  claim every id in result { @reaches(from, id, result.size - 1) }
+  claim every id: Id, steps: Size {
+    if @reaches(from, id, steps) { result.has(id) }
+  }
+
+  // Each turn goes by that rule.
+  spec all = @nearest_first(from).keys()
+  claim every at in 1..result.size { result[at] == @next_after(result[..at], all) }
+
+  // Without a cycle, no type comes before its own descendant.
+  claim if (every id in result { not @descends(id, id) }) {
+    every later in 0..result.size {
+      every earlier in 0..later { not @descends(result[later], result[earlier]) }
+    }
+  }
+
+  ids = @nearest_first(from)
+
+  // A plain chain is in order already, and the queue would make a long one slower by half.
+  if @is_chain(ids) {
+    proof chain_is_in_turn(self, all)
+    proof turns_keep_all(self, from, all, all)
+    proof descendants_come_first(self, from, all, all)
+    return ids.keys()
+  }
+
+  var queue = Queue(self, ids)
+  while queue.taken.size < queue.ids.size {
+    invariant queue.is_sound(self) and queue.ids.keys() == all and @is_in_turn(queue.taken, all)
+
+    queue.take_next(self)
+  }
+
+  proof turns_keep_all(self, from, queue.taken, all)
+  proof descendants_come_first(self, from, queue.taken, all)
+  queue.taken
+}
