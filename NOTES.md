@@ -5,13 +5,6 @@
   any example. So if an example is unclosed, its function is commented out, and the next function's
   comment follows with no blank line, the two comments become one. That's the one exception to
   rule 8, and the unclosed example gets a warning, unless a fence in the second comment closes it.
-- **Should a type inherit its parent's description?** The spec speaks of functions, so for now it
-  doesn't: what's said of every Shape seldom describes a Circle.
-- **Should `build` know which files it made?** For now it replaces any file that has a page's name,
-  such as an `index.html` that I wrote by hand, and leaves the pages of deleted types, whose links
-  may be dead. With a mark in each page, it could refuse the first and remove the second.
-- **Should a label show code and links?** For now it's plain text: backticks are shown as they are,
-  and a link in it gets a warning.
 
 ## Rules that must always hold
 1. A page lists a function's parameters in the order they're declared, each exactly once, whatever
@@ -40,6 +33,7 @@
 - An unclosed example stops at its comment's last line, so a plain comment below that is outside it.
 - Code in a sentence ends at the next run of just as many backticks. If its paragraph has none, the
   opening ones are shown as they are.
+- Backticks in a label are shown as they are.
 - `@return` means `@returns`. Of repeated tags, or of several comments on a module, the first is used.
 - A tag with no text counts as a gap, and a tag that doesn't match its function is neither shown nor
   inherited.
@@ -53,6 +47,5 @@
   it declares itself.
 - A page's file is its full name, cut to 200 bytes, with `-2`, `-3` and so on if an earlier page has
   that name in any case.
-- `build` replaces each page whole and removes nothing, so the page of a deleted type stays in the
-  folder, with nothing linking to it from the new pages. If a page's file is one of the sources,
-  under any name or link, it writes nothing and exits with 2.
+- `build` replaces each page whole. If a page's file is one of the sources, under any name or link,
+  it writes nothing and exits with 2.

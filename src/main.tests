@@ -74,6 +74,15 @@ test "an error in a source leaves the old pages alone" with scenarios {
   })
 }
 
+test "build replaces a file that has a page's name, and leaves the others" with scenarios {
+  with_tool(() => {
+    for name in ["index", "Deleted"] { write_file("docs/{name}.html", "By hand.") }
+    expect run_command("build good.api -o docs") == CommandResult {}
+    expect read_file("docs/index.html") is some(index) and index.contains("<p>Waits.</p>")
+    expect read_file("docs/Deleted.html") == "By hand."
+  })
+}
+
 test "a page never overwrites a source" with scenarios {
   with_tool(() => {
     write_file("index.html", "type T")
