@@ -35,6 +35,7 @@ fn stale_tags(comment: Comment, signature: Signature, function: Str) -> List<War
   spec tags = comment.parameters.keys()
   spec var done = 0
   for name, tag in comment.parameters {
+    // `done` counts the tags that the loop has been through.
     invariant 0 <= done <= tags.size and _rest.size() == tags.size - done
     invariant warnings.is_empty() == are_declared_in_order(tags[..done], signature)
     invariant if warnings.is_empty() {

@@ -23,13 +23,11 @@ fn Queue.new(library: Library, take ids: Set<Id>) -> Queue {
   taken: List<Id> = [ids.key_at(0)]
   var holds = List.filled(ids.size, 0)
   for child in 1..ids.size {
-    invariant holds.size == all.size
     invariant every at, id in all { holds[at] == library.holds_on(id, all[..child], taken) }
 
     spec before = holds
     spec parents = library.parents_of(all[child])
     for done, parent in library.declarations[ids.key_at(child)].parents {
-      invariant holds.size == all.size
       invariant every at, id in all {
         holds[at] == before[at] + if at == child { 0 } else { parents[..done].count_of(id) }
       }
@@ -40,7 +38,6 @@ fn Queue.new(library: Library, take ids: Set<Id>) -> Queue {
 
   var free = Heap<Int>()
   for next in 1..ids.size {
-    invariant is_heap(free.items(), (a, b) => a < b)
     invariant every at: Int {
       free.items().count_of(at) == Int(1 <= at < next and holds.get(at) == 0)
     }
@@ -52,6 +49,7 @@ fn Queue.new(library: Library, take ids: Set<Id>) -> Queue {
   Queue { ids, taken, is_waiting, holds, free, front: 0 }
 }
 
+// These two keep the earliest position on top of the heap.
 fn push(edit free: Heap<Int>, position: Int) {
   proved require is_heap(free.items(), (a, b) => a < b)
   claim is_heap(free.items(), (a, b) => a < b)
@@ -93,7 +91,6 @@ fn Queue.take_next(edit self, library: Library) {
   }
 
   prove library.next_after(@taken, all) == id
-  spec before = @holds
   spec parents = library.parents_of(id)
   prove every each in all {
     if each != id {

@@ -60,10 +60,7 @@ proof fn chain_is_in_turn(library: Library, all: [Id]) {
   require all.size > 0, all.all_distinct(each => each), library.is_linked(all)
   claim library.is_in_turn(all, all)
 
-  prove every at in 1..all.size { all[at] == library.next_after(all[..at], all) } by {
-    prove library.is_free(all[at], all[..at], all)
-    prove every earlier in 0..at { all[..at].has(all[earlier]) }
-  }
+  prove every at in 1..all.size { all[at] == library.next_after(all[..at], all) }
 }
 
 spec fn Library.are_the_ancestors(self, from: Id, ids: [Id]) -> Bool {
@@ -81,8 +78,6 @@ proof fn turns_keep_all(library: Library, from: Id, order: [Id], all: [Id]) {
   require library.are_the_ancestors(from, all)
   require library.is_in_turn(order, all), order.size == all.size
   claim library.are_the_ancestors(from, order) and every id in all { order.has(id) }
-
-  prove every at in 1..order.size { all.has(order[at]) and not order[..at].has(order[at]) }
 
   pigeonhole(order, id => id, all)
 }
@@ -107,11 +102,6 @@ proof fn paths_join(library: Library, from: Id, middle: Id, to: Id, steps: Int, 
   }
 }
 
-proof fn path_is_descent(library: Library, from: Id, child: Id, to: Id, steps: Steps) {
-  require library.reaches(from, child, steps.count), library.parents_of(child).has(to)
-  claim library.descends(from, to)
-}
-
 proof fn descent_is_transitive(library: Library, from: Id, middle: Id, to: Id) {
   claim if library.descends(from, middle) and library.descends(middle, to) {
     library.descends(from, to)
@@ -127,11 +117,7 @@ proof fn descent_is_transitive(library: Library, from: Id, middle: Id, to: Id) {
   } by {
     to_middle = max(steps.count, 0) + 1
     onward = max(more.count, 0)
-    prove library.reaches(from, first, to_middle - 1)
-    prove library.reaches(from, middle, to_middle)
-    prove library.reaches(middle, second, onward)
     paths_join(library, from, middle, second, to_middle, onward)
-    path_is_descent(library, from, second, to, Steps { count: to_middle + onward })
   }
 }
 
@@ -169,13 +155,10 @@ proof fn children_come_first(library: Library, from: Id, order: [Id], all: [Id],
 
     prove every child: Id, id: Id {
       if library.parents_of(child).has(id) { library.descends(child, id) }
-    } by {
-      prove library.reaches(child, child, 0)
     }
 
     one_is_lowest(library, order[..at], all)
     prove any id in all { library.is_free(id, order[..at], all) }
-    prove library.is_free(order[at], order[..at], all)
   }
 }
 
@@ -220,12 +203,7 @@ proof fn descendants_come_first(library: Library, from: Id, order: [Id], all: [I
       }
     }
 
-    prove every later in 0..order.size {
-      every id in order[later..] {
-        every parent in library.parents_of(id) { order[later..].has(parent) }
-      }
-    }
-
+    // Each tail of the order has its own types' parents, so no path leads to an earlier type.
     prove every later in 0..order.size {
       every id: Id, steps: Steps {
         if library.reaches(order[later], id, steps.count) { order[later..].has(id) }
