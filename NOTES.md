@@ -1,10 +1,10 @@
 # Notes
 
 ## Open questions
-- **Should a plain comment in the middle of an unclosed example end it?** For now it doesn't, as in
-  any example. So if an example is unclosed, its function is commented out, and the next function's
-  comment follows with no blank line, the two comments become one. That's the one exception to
-  rule 8, and the unclosed example gets a warning, unless a fence in the second comment closes it.
+- **Should a cycle silence a clash or an "Overrides"?** For now it can, by the letter of the rules,
+  and the cycle has its own warning. With `A : B, Reader, Writer` and `B : A`, each has a parent that
+  already has the pair, so neither is told of the clash. And if both declare `f`, each overrides the
+  other, so neither is current for a type below them.
 
 ## Rules that must always hold
 1. A page lists a function's parameters in the order they're declared, each exactly once, whatever
@@ -17,10 +17,14 @@
    even when the text is inherited. No link on a page is dead.
 6. If a comment no longer matches its function, I'm told the file and the line.
 7. Nothing in a comment can become markup or a script on a page.
-8. A comment never describes a function below the one that I commented out.
+8. A comment never describes a function below the one that I commented out. The one exception is a
+   comment with an unclosed example, as README.md says.
 9. If a parameter inherits another's text from a list of another length, or one that has its name
    elsewhere, I'm told the file and the line.
 10. Without a cycle, a type's words never beat those of its own descendant.
+11. A type's page lists every function that it has, own or inherited, exactly once.
+12. The function that it lists under a name is the one that a link to that member leads to.
+13. `members` and the page always agree.
 
 ## Other rules
 - Names are ASCII letters, digits and underscores. No word is reserved, so `type` can be a parameter.
@@ -43,8 +47,11 @@
 - A `@param` is out of order if its parameter is declared before that of the valid one just above it.
 - A type in a signature needn't be declared. It's a link if the innermost name in the modules around
   it is a type, so a module's `fn Point` hides an outer `type Point`. The same goes for a parent.
-- Members are listed in the order they were declared, and a type's page has only the functions that
-  it declares itself.
+- Members are listed in the order they were declared. A type's page has its own functions, then those
+  that it inherits, and then its subtypes.
+- An inherited function gets no second warning about its gaps.
+- A type that lists itself as a parent isn't its own subtype, and that parent excuses no clash.
+- A type's clashes are reported in its page's order, after any warnings about its parents.
 - A page's file is its full name, cut to 200 bytes, with `-2`, `-3` and so on if an earlier page has
   that name in any case.
 - `build` replaces each page whole. If a page's file is one of the sources, under any name or link,
