@@ -37,6 +37,34 @@ pub fn Signature.add(edit self, take parameter: Parameter) -> Bool {
   true
 }
 
+// Lays out all that follows a function's name, such as `(count: Int) -> Bytes`. Only types can be
+// links, so a parameter's name counts as punctuation.
+pub fn Signature.parts(self) -> List<TypePart> {
+  var parts: List<TypePart> = [:punctuation("(")]
+  for at, parameter in @parameters {
+    comma = if at == 0 { "" } else { ", " }
+    colon = if parameter.type_parts.is_empty() { "" } else { ": " }
+    parts.push(:punctuation("{comma}{parameter.name}{colon}"))
+    parts.extend(parameter.type_parts)
+  }
+
+  parts.push(:punctuation(")"))
+  if @result_type is some(returned) {
+    parts.push(:punctuation(" -> "))
+    parts.extend(returned)
+  }
+
+  parts
+}
+
+pub fn Signature.text(self) -> Text {
+  @parts()
+    .map(part => match part {
+      :name(text) | :punctuation(text) => text
+    })
+    .join("")
+}
+
 pub type Kind = module | type(parent_names: List<Text>) | function(Signature)
 
 pub fn Kind.noun(self) -> Str {
@@ -220,6 +248,11 @@ pub fn Library.nearest_first(self, from: Id) -> Set<Id> {
 
   proof search_is_nearest_first(self, from, found.keys(), depths)
   found
+}
+
+pub fn Library.signature(self, function: Id) -> read Signature {
+  :function(signature) = @declarations[function].kind else panic("only a function has a signature")
+  signature
 }
 
 // Returns a name such as shapes.Circle.area.

@@ -1,6 +1,8 @@
 // The refdoc command. Only this module reads and writes files.
 import cli
 import io
+import ./names
+import ./offers
 import ./pages
 import ./problems { Place, SourceError }
 import ./reference { Reference }
@@ -10,8 +12,9 @@ import ./site { Site }
 data Options { command: Command }
 
 type Command =
-  | build(files: Sources, Build)  // write the pages, and print the warnings
-  | check(files: Sources)         // print the warnings, and exit with 1 if there are any
+  | build(files: Sources, Build)         // write the pages, and print the warnings
+  | check(files: Sources)                // print the warnings, and exit with 1 if there are any
+  | members(name: Text, files: Sources)  // print a type's functions, own and inherited
 
 data Build {
   out: cli.File,  // the folder for the pages
@@ -48,7 +51,6 @@ fn print_message(message: Str) {
   io.print_error(shown)
 }
 
-// Reads the sources, and prints their warnings.
 fn load(sources: Sources) -> Reference {
   // A source that can't be read, or that has an error, is never passed over.
   claim if succeeds { io.read_text never failed and reference.of returned _ }
@@ -62,10 +64,13 @@ fn load(sources: Sources) -> Reference {
     texts.push(text)
   }
 
-  loaded = reference.of(texts) catch SourceError(e) {
+  reference.of(texts) catch SourceError(e) {
     fail Stop { outcome: :bad_input, message: "{located(sources, e.place)}: error: {e.message}" }
   }
+}
 
+fn load_and_warn(sources: Sources) -> Reference {
+  loaded = load(sources)
   for warning in loaded.warnings {
     print_message("{located(sources, warning.place)}: warning: {warning.problem.message()}")
   }
@@ -86,7 +91,7 @@ fn refuse_to_overwrite(sources: Sources, site: Site, folder: Path) {
 }
 
 fn build(sources: Sources, folder: Path) {
-  library = load(sources).library
+  library = load_and_warn(sources).library
   site = Site(library)
   {
     refuse_to_overwrite(sources, site, folder)
@@ -98,6 +103,15 @@ fn build(sources: Sources, folder: Path) {
     }
   } catch io.Error(e) {
     fail Stop { outcome: :not_written, message: "refdoc: the pages are incomplete: {e.unquoted()}" }
+  }
+}
+
+fn print_members(name: Str, sources: Sources) {
+  library = load(sources).library
+  id = names.resolve_type(library, library.top(), name)
+    else fail Stop { outcome: :bad_input, message: "refdoc: {name} isn't a type" }
+  for _, functions in offers.of(library, id) {
+    Console.print("{library.full_name(functions[0])}{library.signature(functions[0]).text()}")
   }
 }
 
@@ -113,7 +127,11 @@ fn run(command: Command) -> Outcome {
       build(sources, options.out.path())
       :success
     }
-    :check(sources) => if load(sources).warnings.is_empty() { :success } else { :warnings }
+    :check(sources) => if load_and_warn(sources).warnings.is_empty() { :success } else { :warnings }
+    :members(name, sources) => {
+      print_members(name, sources)
+      :success
+    }
   }
 }
 

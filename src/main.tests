@@ -370,3 +370,121 @@ test "a parent that rewrote a description beats the grandparent" with scenarios 
     expect outline(html).has("Inserts it. (from [List.html#add List.add])")
   })
 }
+
+const io_module = `
+  module io {
+    type Closeable {
+      /// Releases it.
+      fn close()
+    }
+    type Reader : Closeable {
+      /// Reads some bytes.
+      /// @param count the most to read
+      /// @returns the bytes
+      fn read(count: Int) -> Bytes
+      /// Reads a line.
+      /// @returns the line
+      fn line() -> Text?
+    }
+    type Writer : Closeable {
+      /// Writes them.
+      /// @param data the bytes
+      fn write(data)
+    }
+    type File : Reader, Writer {
+      fn read(size: Int) -> Bytes
+      /// Moves.
+      /// @param to the offset
+      fn seek(to: Int)
+    }
+    type TempFile : File
+  }
+  `
+
+fn members_of(name: Str, source: Str) -> CommandResult {
+  write_file("a.api", source)
+  run_command("members {name} a.api")
+}
+
+test "members prints a type's own functions, and then those it inherits" with scenarios {
+  stdout = `
+    io.File.read(size: Int) -> Bytes
+    io.File.seek(to: Int)
+    io.Reader.line() -> Text?
+    io.Writer.write(data)
+    io.Closeable.close()
+
+    `
+  with_tool(() => {
+    expect members_of("io.File", io_module) == CommandResult { stdout }
+  })
+}
+
+test "members follows the order of ancestors, and lays signatures out as a page does"
+    with scenarios {
+  parents = `
+    type Collection {
+      fn size()->Int
+      fn add(item)
+    }
+    type List : Collection {
+      fn group(by:Map<Text,Int>)
+      fn add(index,
+        item)
+    }
+    `
+  with_tool(() => {
+    write_file("a.api", "type Deque : Collection, List\n")
+    write_file("b.api", parents)
+    expect run_command("members .Deque a.api b.api") == CommandResult {
+      stdout: "List.group(by: Map<Text, Int>)\nList.add(index, item)\nCollection.size() -> Int\n",
+    }
+  })
+}
+
+test "members prints no warnings, even for a cycle or a missing parent" with scenarios {
+  source = `
+    type A : Gone, B, B { fn f() }
+    type B : A {
+      fn f(x)
+      fn g()
+    }
+    `
+  with_tool(() => {
+    expect members_of("A", source) == CommandResult { stdout: "A.f()\nB.g()\n" }
+  })
+}
+
+test "members accepts a type with no functions, and nothing but a type" with scenarios {
+  source = "module m \{\n  type Empty\n  fn f()\n}\n"
+  with_tool(() => {
+    expect members_of("m.Empty", source) == CommandResult {}
+    for name in ["Empty", "m", "m.f", "m.Empty.", "."] {
+      expect members_of(name, source)
+        == CommandResult { exit_code: 2, stderr: "refdoc: {name} isn't a type\n" }
+    }
+
+    expect members_of("\u{1b}[31m", source).stderr == "refdoc: \\x1b[31m isn't a type\n"
+    expect run_command("members m.Empty").exit_code == 2
+  })
+}
+
+test "members fails on a bad source as check does" with scenarios {
+  file = each("broken.api", "gone.api")
+  with_tool(() => {
+    expect run_command("members T {file}") == run_command("check {file}")
+  })
+}
+
+test "members prints what the model says" (seed: u64, scale: Scale, is_family: Bool)
+    with scenarios {
+  sketch = if is_family { sketches.family(seed, scale) } else { sketches.generate(seed, scale) }
+  files = List.filled_by(sketch.files.size, file => source_name(file)).join(" ")
+  with_tool(() => {
+    for file, source in sketch.sources() { write_file("./{source_name(file)}", source) }
+    for item in sketch.items.filter(item => item.form == :type) {
+      expect run_command("members {item.full_name()} {files}")
+        == CommandResult { stdout: model.interface(sketch, item) }
+    }
+  })
+}

@@ -69,6 +69,24 @@ fn members(sketch: Sketch, scope: [Text], name: Text) -> List<Item> {
   owners.filter_map(owner => find(sketch, owner + [name]))
 }
 
+// The functions of an ancestor whose names no earlier type declares.
+fn given_by(sketch: Sketch, heir: Item, ancestor: [Text]) -> List<Item> {
+  sketch.items.filter(item => {
+    item.is_in(ancestor) and members(sketch, heir.path, item.name())[0].path == item.path
+  })
+}
+
+// What the `members` command prints.
+pub fn interface(sketch: Sketch, heir: Item) -> Text {
+  var text = ""
+  for function in precedence(sketch, heir).flat_map(owner => given_by(sketch, heir, owner)) {
+    arrow: Text = if function.result_type is some(name) { " -> {name}" } else { "" }
+    text.add("{function.full_name()}({function.parameters.join(", ")}){arrow}\n")
+  }
+
+  text
+}
+
 pub type Meaning = item(Item) | parameter(Int)
 
 pub fn meaning(sketch: Sketch, author: Item, link: Text) -> Meaning? {

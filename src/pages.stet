@@ -68,22 +68,15 @@ fn examples_and_see_also(site: Site, id: Id) -> Html {
   html
 }
 
-fn function_heading(site: Site, id: Id, signature: Signature) -> Html {
-  var parameters = List<Html>()
-  for parameter in signature.parameters {
-    colon = if parameter.type_parts.is_empty() { "" } else { ": " }
-    parameters.push("{parameter.name}{colon}{site.type_expression(parameter.type_parts, id)}")
-  }
-
-  var html: Html = "fn <b>{site.library.declarations[id].name}</b>({separated(parameters, ", ")})"
-  if signature.result_type is some(parts) { html.add(" -&gt; {site.type_expression(parts, id)}") }
-  "<h3><code>{html}</code></h3>\n"
+fn function_signature(site: Site, id: Id, name: Html) -> Html {
+  "<code>fn {name}{site.type_expression(site.library.signature(id).parts(), id)}</code>"
 }
 
 fn function_section(site: Site, id: Id, signature: Signature) -> Html {
   name = site.library.declarations[id].name
   entry = entries.of(site.library, id)
-  var html: Html = "{function_heading(site, id, signature)}{passage(site, entry.description, id)}\n"
+  var html: Html = "<h3>{function_signature(site, id, "<b>{name}</b>")}</h3>\n"
+  html.add("{passage(site, entry.description, id)}\n")
   var rows = List<Html>()
   for position, row in entry.parameters {
     term: Html = "<dt id=\"{parameter_anchor(name, row.name)}\"><code>{row.name}</code></dt>"

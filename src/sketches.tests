@@ -84,6 +84,37 @@ fn declarations(edit rng: Rng, scale: Scale) -> List<Item> {
   items
 }
 
+// Types whose parents are all found, so that diamonds are common. About half the time, a few of the
+// parents may close a cycle.
+fn relatives(edit rng: Rng, count: Int) -> List<Item> {
+  var items: List<Item> = [Item { path: ["m"], form: :module }], paths = List<List<Text>>()
+  for at in 0..count {
+    paths.push(if rng.chance(0.3) { ["m", "T{at}"] } else { ["T{at}"] })
+  }
+
+  cycle_chance = pick(edit rng, [0.0, 0.2])
+  var order = List.filled_by(count, at => at)
+  rng.shuffle(edit order)
+  for at in order {
+    var parents = List<Text>()
+    for _ in 0..rng.below(5) {
+      choices = if rng.chance(cycle_chance) { count } else { at }
+      if choices > 0 { parents.push(paths[rng.below(choices)].join(".")) }
+    }
+
+    items.push(Item { path: paths[at], form: :type, parents })
+    for name in some_names(edit rng) {
+      items.push(Item {
+        path: paths[at] + [name],
+        form: :function,
+        parameters: some_names(edit rng),
+      })
+    }
+  }
+
+  items
+}
+
 // Adds a line to the last file, and returns where it is.
 fn Sketch.write(edit self, line: Str) -> Spot {
   file = @files.size - 1
@@ -189,9 +220,8 @@ fn Sketch.reopen(edit self, edit rng: Rng, path: [Text]) {
 }
 
 // The modules around each item are opened again for it, perhaps in a new file.
-pub fn generate(seed: u64, scale: Scale) -> Sketch {
-  var rng = random.new(seed)
-  var sketch = Sketch { items: declarations(edit rng, scale) }, at = 0
+fn written(edit rng: Rng, take items: List<Item>) -> Sketch {
+  var sketch = Sketch { items }, at = 0
   while at < sketch.items.size {
     item = sketch.items[at]
     if rng.chance(0.25) { sketch.files.push([]) }
@@ -209,4 +239,17 @@ pub fn generate(seed: u64, scale: Scale) -> Sketch {
   }
 
   sketch
+}
+
+pub fn generate(seed: u64, scale: Scale) -> Sketch {
+  var rng = random.new(seed)
+  items = declarations(edit rng, scale)
+  written(edit rng, items)
+}
+
+// A library of up to 11 types that inherit from each other.
+pub fn family(seed: u64, scale: Scale) -> Sketch {
+  var rng = random.new(seed)
+  items = relatives(edit rng, 1 + scale / 3)
+  written(edit rng, items)
 }

@@ -38,6 +38,13 @@ cp good.api piped/index.html
 expect_exit 2 "$PROGRAM" build /dev/stdin --out piped < piped/index.html
 cmp good.api piped/index.html
 
+printf 'type A { fn f(x:Int) }\ntype B : A\n' > types.api
+expect_exit 0 "$PROGRAM" members B types.api
+expect_text out 'A.f(x: Int)'
+[ ! -s err ]
+expect_exit 2 "$PROGRAM" members /C types.api
+expect_text err "refdoc: /C isn't a type"
+
 expect_exit 2 "$PROGRAM" check missing.api
 expect_text err 'no such file or folder'
 
