@@ -242,3 +242,12 @@ pub fn of(library: Library, function: Id) -> Entry {
 
   merge(line)
 }
+
+// Returns the description that a function would get from these, if it had no comment of its own.
+pub fn description_among(library: Library, functions: [Id]) -> Passage? {
+  description(functions.map(id => Function {
+    id,
+    signature: library.signature(id),
+    comment: library.declarations[id].comment else no_comment,
+  }))
+}

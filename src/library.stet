@@ -250,6 +250,10 @@ pub fn Library.nearest_first(self, from: Id) -> Set<Id> {
   found
 }
 
+pub fn Library.owner(self, member: Id) -> Id {
+  @declarations[member].scope else panic("only the top level is in no scope")
+}
+
 pub fn Library.signature(self, function: Id) -> read Signature {
   :function(signature) = @declarations[function].kind else panic("only a function has a signature")
   signature

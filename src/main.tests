@@ -488,3 +488,85 @@ test "members prints what the model says" (seed: u64, scale: Scale, is_family: B
     }
   })
 }
+
+test "a type's page lists what it inherits, under the ancestor that gives it" with scenarios {
+  with_tool(() => {
+    lines = outline(page_after(io_module, [], "io.File"))
+    expect lines.filter(line => line.starts_with("fn ") or line.starts_with("Inherited ")) == [
+      "fn read(size: Int) -&gt; Bytes",
+      "fn seek(to: Int)",
+      "Inherited from [io.Reader.html io.Reader]",
+      "fn [io.Reader.html#line line]() -&gt; Text?",
+      "Inherited from [io.Writer.html io.Writer]",
+      "fn [io.Writer.html#write write](data)",
+      "Inherited from [io.Closeable.html io.Closeable]",
+      "fn [io.Closeable.html#close close]()",
+    ]
+  })
+}
+
+const diamond = `
+  module m {
+    type Item
+    type A {
+      /// Takes {@link x}.
+      /// @param x the item
+      fn f(x: Item)
+    }
+    type B : A { fn f(y: Item) }
+    type C : A {
+      /// Rewrites {@link z}.
+      ///
+      /// The second paragraph isn't in the list.
+      fn f(z: Item)
+    }
+  }
+  type Item
+  type D : m.B, m.C
+  type E : m.B, m.C { fn f(w) }
+  `
+
+test "an inherited function has the text it would get if it were declared again" with scenarios {
+  with_tool(() => {
+    expect outline(page_after(diamond, [], "D"))[3..] == [
+      "Inherited from [m.B.html m.B]",
+      "fn [m.B.html#f f](y: [m.Item.html Item])",
+      "Rewrites [m.B.html#f.y y]. (from [m.C.html#f m.C.f])",
+    ]
+  })
+}
+
+test "an inherited function gets no second warning about its gaps" with scenarios {
+  with_tool(() => {
+    html = page_after("type A \{ fn f() }\ntype B : A", ["1: warning: A.f isn't documented"], "B")
+    expect outline(html).last_items(2) == ["fn [A.html#f f]()", "Not documented."]
+  })
+}
+
+// Returns a line for each function on a type's page, in the words of `members`.
+fn listed_on(html: Str, own_name: Str) -> Text {
+  var text = "", owner: Text = own_name
+  for line in outline(html.replace("<a href", "<i ").replace("</a>", "")) {
+    if line.strip_prefix("Inherited from ") is some(name) { owner = name }
+    if line.strip_prefix("fn ") is some(rest) {
+      text.add("{owner}.{rest.replace("&lt;", "<").replace("&gt;", ">")}\n")
+    }
+  }
+
+  text
+}
+
+test "members and the page agree" (seed: u64, scale: Scale) with scenarios {
+  sketch = sketches.family(seed, scale)
+  typed = "type Typed : T0, m.T0 \{ fn z(a:Map<Text,List<.Typed?>?>,b,c:m.T1)->T0? }"
+  source = "{sketch.sources().join("\n")}\n{typed}"
+  with_tool(() => {
+    write_file("a.api", source)
+    expect run_command("build a.api -o docs").exit_code == 0
+    for name in sketch.items.filter(item => item.form == :type).map(item => item.full_name())
+        + ["Typed"] {
+      expect read_file("docs/{name}.html") is some(html)
+        and listed_on(html, name) == members_of(name, source).stdout
+    }
+  })
+}

@@ -168,12 +168,39 @@ fn see_also(sketch: Sketch, item: Item) -> List<Text> {
   if links.is_empty() { [] } else { ["See also", links.join(", ")] }
 }
 
-fn section(sketch: Sketch, function: Item) -> List<Text> {
-  var lines: List<Text> = ["fn {function.name()}({function.parameters.join(", ")})"]
-  if function.result_type is some(name) {
-    lines[0].add(" -&gt; {shown_type(sketch, function, name)}")
+fn signature(sketch: Sketch, function: Item, name: Str) -> Text {
+  arrow = function.result_type.map(returned => " -&gt; {shown_type(sketch, function, returned)}")
+  "fn {name}({function.parameters.join(", ")}){arrow else ""}"
+}
+
+// The first paragraph that the function would get if `heir` declared it again without a comment.
+fn inherited_text(sketch: Sketch, heir: Item, function: Item) -> Text {
+  again = Item { ..function, path: heir.path + [function.name()], notes: [] }
+  supposed = Sketch { items: sketch.items + [again] }
+  author = author_of(supposed, again, :description) else return "Not documented."
+  text = shown(sketch, own_notes(author, :description)[0], author, function)
+  if author.path == function.path { return text }
+  "{text} (from [{address(author)} {author.full_name()}])"
+}
+
+fn inherited(sketch: Sketch, heir: Item) -> List<Text> {
+  var lines = List<Text>()
+  for ancestor in precedence(sketch, heir)[1..] {
+    for at, function in given_by(sketch, heir, ancestor) {
+      if at == 0 {
+        lines.push("Inherited from [{file_of(ancestor)} {ancestor.join(".")}]")
+      }
+
+      lines.push(signature(sketch, function, "[{address(function)} {function.name()}]"))
+      lines.push(inherited_text(sketch, heir, function))
+    }
   }
 
+  lines
+}
+
+fn section(sketch: Sketch, function: Item) -> List<Text> {
+  var lines: List<Text> = [signature(sketch, function, function.name())]
   lines += passage(sketch, function, :description)
   if not function.parameters.is_empty() { lines.push("Parameters") }
   for at, name in function.parameters {
@@ -224,6 +251,7 @@ pub fn page(sketch: Sketch, path: [Text]) -> List<Text> {
     }
   }
 
+  if find(sketch, path) is some(scope) { lines += inherited(sketch, scope) }
   lines
 }
 

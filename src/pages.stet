@@ -3,6 +3,7 @@ import markup
 import ./comments { Example }
 import ./entries { Passage }
 import ./library { Declaration, Id, Signature }
+import ./offers
 import ./site { Site, parameter_anchor }
 
 const style: Html = embed "style.html"
@@ -17,10 +18,12 @@ fn separated(items: [Html], separator: Str) -> Html {
   html
 }
 
+fn full_link(site: Site, id: Id) -> Html { site.link_to(id, "{site.library.full_name(id)}") }
+
 // Says where inherited text is from. For a parameter, `position` gives the name that it had there.
 fn origin(site: Site, author: Id, subject: Id, position: Int? = none) -> Html {
   if author == subject { return "" }
-  source = site.link_to(author, "{site.library.full_name(author)}")
+  source = full_link(site, author)
   if position is some(at)
       and site.parameter_name(author, at) is some(name)
       and site.parameter_name(subject, at) != name {
@@ -101,9 +104,28 @@ fn summary(site: Site, id: Id, member: Declaration) -> Html {
   "<dt>{site.link_to(id, "<code>{member.name}</code>")}</dt><dd>{text}</dd>\n"
 }
 
-fn members(site: Site, scope: Declaration) -> Html {
+// `functions` are all those of one name in the type's ancestors, and the first is the one to list.
+fn inherited_item(site: Site, functions: [Id]) -> Html {
+  listed = functions[0]
+  name = site.link_to(listed, "{site.library.declarations[listed].name}")
+  opening = entries.description_among(site.library, functions).map(whole => {
+    Passage { author: whole.author, paragraphs: [whole.paragraphs[0]] }
+  })
+
+  "<dt>{function_signature(site, listed, name)}</dt><dd>{passage(site, opening, listed)}</dd>\n"
+}
+
+fn members(site: Site, scope: Id) -> Html {
   var modules = List<Html>(), types = List<Html>(), functions = List<Html>()
-  for _, id in scope.members {
+  var inherited = Map<Id, List<Html>>()
+  for _, namesakes in offers.of(site.library, scope) {
+    id = namesakes[0]
+    owner = site.library.owner(id)
+    if owner != scope {
+      inherited.get_or_insert(owner, []).push(inherited_item(site, namesakes))
+      continue
+    }
+
     member = site.library.declarations[id]
     match member.kind {
       :module => modules.push(summary(site, id, member))
@@ -116,6 +138,10 @@ fn members(site: Site, scope: Declaration) -> Html {
   if not modules.is_empty() { html.add("<h2>Modules</h2>\n<dl>\n{modules}</dl>\n") }
   if not types.is_empty() { html.add("<h2>Types</h2>\n<dl>\n{types}</dl>\n") }
   if not functions.is_empty() { html.add("<h2>Functions</h2>\n{functions}") }
+  for owner, items in inherited {
+    html.add("<h2>Inherited from {full_link(site, owner)}</h2>\n<dl>\n{items}</dl>\n")
+  }
+
   html
 }
 
@@ -163,7 +189,7 @@ pub fn page(site: Site, id: Id) -> Html {
     <title>{title}</title>
     {style}</head>
     <body>
-    {introduction(site, id)}{members(site, site.library.declarations[id])}</body>
+    {introduction(site, id)}{members(site, id)}</body>
     </html>
 
     """

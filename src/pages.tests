@@ -109,7 +109,7 @@ fn tags_around(text: Str) -> List<Text> {
   whole = "{prose}/// @see f {text}\n/// @see {text}\n/// ``` {text}\n/// {text}\n/// ```\n"
   tagged = "{whole}/// @param a\n{prose}/// @returns\n{prose}"
   library = reference.of([
-    "{whole}module m \{\n{whole}type A \{\n{tagged}fn f(a) -> A }\ntype B : A \{ fn f(b) -> A } }",
+    "{whole}module m \{\n{whole}type A \{\n{tagged}fn f(a) -> A }\ntype B : A \{ fn f(b) -> A }\ntype C : B }",
   ]).library
   site = Site(library)
   site.files.keys().flat_map(id => between(page(site, id).text(), "<", ">"))

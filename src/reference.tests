@@ -4,7 +4,7 @@ import ./helpers { between, id_of, outline }
 import ./model
 import ./pages
 import ./site { Site }
-import ./sketches { Scale }
+import ./sketches { Scale, Sketch }
 
 // With so few names, the generated declarations often clash, shadow each other and form cycles.
 type Name = a | b | c
@@ -160,8 +160,7 @@ test "no link on a page is dead" (classes: [Class; 4]) {
   expect_no_dead_links(of([source_of(classes, links), "fn a(b)  module b"]).library)
 }
 
-test "every text and link on every page is what the model says" (seed: u64, scale: Scale) {
-  sketch = sketches.generate(seed, scale)
+fn expect_the_model_pages(sketch: Sketch) {
   library = of(sketch.sources()).library
   site = Site(library)
   expect site.files.values() == model.scopes(sketch).map(path => model.file_of(path))
@@ -171,6 +170,14 @@ test "every text and link on every page is what the model says" (seed: u64, scal
   }
 
   expect_no_dead_links(library)
+}
+
+test "every text and link on every page is what the model says" (seed: u64, scale: Scale) {
+  expect_the_model_pages(sketches.generate(seed, scale))
+}
+
+test "the pages of a family of types are what the model says" (seed: u64, scale: Scale) {
+  expect_the_model_pages(sketches.family(seed, scale))
 }
 
 test "every warning is what the model says, with its file and line" (seed: u64, scale: Scale) {
