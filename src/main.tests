@@ -570,3 +570,19 @@ test "members and the page agree" (seed: u64, scale: Scale) with scenarios {
     }
   })
 }
+
+test "a type's page links to each other type that lists it as a parent, once" with scenarios {
+  with_tool(() => {
+    expect outline(page_after(io_module, [], "io.File")).last_items(2)
+      == ["Subtypes", "[io.TempFile.html io.TempFile]"]
+    expect not page_after(io_module, [], "io.TempFile").contains("Subtypes")
+    expect outline(page_after(diamond, [], "m.B")).last_items(2)
+      == ["Subtypes", "[D.html D], [E.html E]"]
+    html = page_after(
+      "type Z : A, .A\ntype A : A\ntype B : A",
+      ["2: warning: A is its own ancestor"],
+      "A",
+    )
+    expect outline(html).last_items(2) == ["Subtypes", "[Z.html Z], [B.html B]"]
+  })
+}

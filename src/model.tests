@@ -199,6 +199,16 @@ fn inherited(sketch: Sketch, heir: Item) -> List<Text> {
   lines
 }
 
+fn full_links(items: [Item]) -> Text {
+  items.map(item => "[{address(item)} {item.full_name()}]").join(", ")
+}
+
+fn subtypes(sketch: Sketch, parent: Item) -> List<Text> {
+  children =
+    sketch.items.filter(item => item.path != parent.path and is_parent(sketch, parent, item))
+  if children.is_empty() { [] } else { ["Subtypes", full_links(children)] }
+}
+
 fn section(sketch: Sketch, function: Item) -> List<Text> {
   var lines: List<Text> = [signature(sketch, function, function.name())]
   lines += passage(sketch, function, :description)
@@ -251,7 +261,10 @@ pub fn page(sketch: Sketch, path: [Text]) -> List<Text> {
     }
   }
 
-  if find(sketch, path) is some(scope) { lines += inherited(sketch, scope) }
+  if find(sketch, path) is some(scope) {
+    lines += inherited(sketch, scope) + subtypes(sketch, scope)
+  }
+
   lines
 }
 

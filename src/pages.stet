@@ -145,6 +145,11 @@ fn members(site: Site, scope: Id) -> Html {
   html
 }
 
+fn subtypes(site: Site, id: Id) -> Html {
+  children = site.subtypes.get(id) else return ""
+  "<h2>Subtypes</h2>\n<p>{separated(children.map(child => full_link(site, child)), ", ")}</p>\n"
+}
+
 fn breadcrumbs(site: Site, id: Id) -> Html {
   links = site.library.outward(id)[1..].reversed().map(scope => {
     name = if scope == site.library.top() {
@@ -189,7 +194,7 @@ pub fn page(site: Site, id: Id) -> Html {
     <title>{title}</title>
     {style}</head>
     <body>
-    {introduction(site, id)}{members(site, id)}</body>
+    {introduction(site, id)}{members(site, id)}{subtypes(site, id)}</body>
     </html>
 
     """

@@ -4,8 +4,24 @@ import ./library { Id, Library, TypePart }
 import ./names
 import ./prose { Link, Paragraph }
 
-// The top level, each module and each type has a page. A function is on its scope's page.
-pub type Site { pub readonly library: read Library, pub readonly files: Map<Id, Text> }
+pub type Site {
+  pub readonly library: read Library,
+  // The top level, each module and each type has a page. A function is on its scope's page.
+  pub readonly files: Map<Id, Text>,
+  // For each type that has any, the others that list it as a parent, in declaration order.
+  pub readonly subtypes: Map<Id, Set<Id>>,
+}
+
+fn subtypes_in(library: Library) -> Map<Id, Set<Id>> {
+  var subtypes = Map<Id, Set<Id>>()
+  for id: Id, declaration in library.declarations {
+    for parent in declaration.parents {
+      if parent != id { subtypes.get_or_insert(parent, Set()).add(id) }
+    }
+  }
+
+  subtypes
+}
 
 // Most disks allow 255 bytes in a name. This leaves room for a number and the extension.
 const longest_stem = 200
@@ -23,7 +39,7 @@ pub fn Site.new(library: Library) -> Site {
     files[id] = if count == 1 { "{stem}.html" } else { "{stem}-{count}.html" }
   }
 
-  Site { library, files }
+  Site { library, files, subtypes: subtypes_in(library) }
 }
 
 pub fn parameter_anchor(function: Str, parameter: Str) -> Text { "{function}.{parameter}" }
