@@ -586,3 +586,35 @@ test "a type's page links to each other type that lists it as a parent, once" wi
     expect outline(html).last_items(2) == ["Subtypes", "[Z.html Z], [B.html B]"]
   })
 }
+
+fn overrides_on(html: Str) -> List<Text> {
+  outline(html).filter(line => line.starts_with("Overrides"))
+}
+
+test "a function links to each current one that it overrides" with scenarios {
+  with_tool(() => {
+    expect overrides_on(page_after(io_module, [], "io.File"))
+      == ["Overrides [io.Reader.html#read io.Reader.read]"]
+    expect overrides_on(page_after(diamond, [], "E"))
+      == ["Overrides [m.B.html#f m.B.f], [m.C.html#f m.C.f]"]
+    expect overrides_on(page_after(diamond, [], "m.A")) == []
+  })
+}
+
+test "on a cycle, a function overrides the others but never itself" with scenarios {
+  source = `
+    type A : B {
+      /// Does it.
+      fn f()
+      /// Does more.
+      fn g()
+    }
+    type B : A { fn f() }
+    type C : B { fn f()  fn g() }
+    `
+  warnings = ["1: warning: A is its own ancestor", "7: warning: B is its own ancestor"]
+  with_tool(() => {
+    expect overrides_on(page_after(source, warnings, "A")) == ["Overrides [B.html#f B.f]"]
+    expect overrides_on(page_after(source, warnings, "C")) == ["Overrides [A.html#g A.g]"]
+  })
+}

@@ -87,6 +87,18 @@ pub fn interface(sketch: Sketch, heir: Item) -> Text {
   text
 }
 
+fn scope_of(function: Item) -> List<Text> { copy function.path[..function.path.size - 1] }
+
+fn overrides(sketch: Sketch, function: Item, other: Item) -> Bool {
+  members(sketch, scope_of(function), function.name())[1..].any(each => each.path == other.path)
+}
+
+// The functions of this name in a scope's ancestors that no other of them overrides.
+fn current(sketch: Sketch, scope: [Text], name: Text) -> List<Item> {
+  all = members(sketch, scope, name).filter(function => not function.is_in(scope))
+  all.filter(function => not all.any(other => overrides(sketch, other, function)))
+}
+
 pub type Meaning = item(Item) | parameter(Int)
 
 pub fn meaning(sketch: Sketch, author: Item, link: Text) -> Meaning? {
@@ -211,6 +223,8 @@ fn subtypes(sketch: Sketch, parent: Item) -> List<Text> {
 
 fn section(sketch: Sketch, function: Item) -> List<Text> {
   var lines: List<Text> = [signature(sketch, function, function.name())]
+  overridden = current(sketch, scope_of(function), function.name())
+  if not overridden.is_empty() { lines.push("Overrides {full_links(overridden)}") }
   lines += passage(sketch, function, :description)
   if not function.parameters.is_empty() { lines.push("Parameters") }
   for at, name in function.parameters {

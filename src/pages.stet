@@ -75,11 +75,21 @@ fn function_signature(site: Site, id: Id, name: Html) -> Html {
   "<code>fn {name}{site.type_expression(site.library.signature(id).parts(), id)}</code>"
 }
 
-fn function_section(site: Site, id: Id, signature: Signature) -> Html {
+fn overrides(site: Site, overridden: [Id]) -> Html {
+  links = site.library.current(overridden).map(id => full_link(site, id))
+  if links.is_empty() {
+    ""
+  } else {
+    "<p class=\"overrides\">Overrides {separated(links, ", ")}</p>\n"
+  }
+}
+
+// `overridden` are all the functions of this one's name in its type's ancestors.
+fn function_section(site: Site, id: Id, signature: Signature, overridden: [Id]) -> Html {
   name = site.library.declarations[id].name
   entry = entries.of(site.library, id)
   var html: Html = "<h3>{function_signature(site, id, "<b>{name}</b>")}</h3>\n"
-  html.add("{passage(site, entry.description, id)}\n")
+  html.add("{overrides(site, overridden)}{passage(site, entry.description, id)}\n")
   var rows = List<Html>()
   for position, row in entry.parameters {
     term: Html = "<dt id=\"{parameter_anchor(name, row.name)}\"><code>{row.name}</code></dt>"
@@ -130,7 +140,7 @@ fn members(site: Site, scope: Id) -> Html {
     match member.kind {
       :module => modules.push(summary(site, id, member))
       :type(_) => types.push(summary(site, id, member))
-      :function(signature) => functions.push(function_section(site, id, signature))
+      :function(signature) => functions.push(function_section(site, id, signature, namesakes[1..]))
     }
   }
 

@@ -65,6 +65,7 @@ test "a type's page has its functions, and says what they inherit" {
     <h2>Functions</h2>
     <section id="copy">
     <h3><code>fn <b>copy</b>(old: List&lt;<a href="./m.Base.html">Base</a>&gt;, to) -&gt; Int</code></h3>
+    <p class="overrides">Overrides BASE</p>
     <p>Copies. <small>(from BASE)</small></p>
     <h4>Parameters</h4>
     <dl>

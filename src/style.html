@@ -13,7 +13,7 @@ h4 { margin: 1rem 0 0.3rem; }
 section { margin-top: 2.2rem; }
 dl { display: grid; grid-template-columns: fit-content(40%) 1fr; gap: 0.3rem 1.5rem; margin: 0; }
 dd, dd p, h4 + p, h4 + ul, figure { margin: 0; }
-nav, small, figcaption, .kind { color: var(--muted); }
+nav, small, figcaption, .kind, .overrides { color: var(--muted); }
 .kind { font-weight: 400; }
 section:target h3, dt:target { background: #fc04; }
 @media (prefers-color-scheme: dark) { :root { --muted: #aaa; } a { color: #7ab4f5; } }
