@@ -1,4 +1,5 @@
 // Compares each comment with the declaration below it.
+import ./clashes
 import ./comments { Comment }
 import ./entries { Entry }
 import ./library { Id, Library, Signature }
@@ -219,6 +220,10 @@ pub fn warnings(library: Library) -> List<Warning> {
   }
 
   var found = List<Warning>()
-  for id: Id, _ in library.declarations { found.append(warnings_about(library, id)) }
+  for id: Id, _ in library.declarations {
+    found.append(warnings_about(library, id))
+    found.append(clashes.warnings(library, id))
+  }
+
   found
 }

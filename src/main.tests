@@ -618,3 +618,34 @@ test "on a cycle, a function overrides the others but never itself" with scenari
     expect overrides_on(page_after(source, warnings, "C")) == ["Overrides [A.html#g A.g]"]
   })
 }
+
+const two_closes = `
+  type Reader {
+    /// Stops reading.
+    fn close()
+  }
+  type Writer {
+    /// Stops writing.
+    /// @param flush whether to send the rest
+    fn close(flush)
+  }
+
+  `
+
+test "a clash is reported only where the two functions meet" with scenarios {
+  heirs = "type Duplex : Reader, Writer\ntype Socket : Duplex\ntype Pipe : Writer, Duplex\n"
+  with_tool(() => {
+    _ = page_after(two_closes + heirs, [
+      "10: warning: Duplex inherits close from Reader, which hides Writer.close, whose parameters differ",
+    ])
+  })
+}
+
+test "a function that's declared again, or is overridden, doesn't clash" with scenarios {
+  heirs = `
+    type Own : Reader, Writer { fn close() }
+    type Quiet : Writer { fn close() }
+    type Alike : Reader, Quiet
+    `
+  with_tool(() => { _ = page_after(two_closes + heirs, []) })
+}

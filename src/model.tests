@@ -386,6 +386,22 @@ fn doubtful_texts(sketch: Sketch, function: Item) -> List<Text> {
   messages
 }
 
+fn clashes(sketch: Sketch, heir: Item) -> List<Text> {
+  parents = sketch.items.filter(item => item.path != heir.path and is_parent(sketch, item, heir))
+  functions = precedence(sketch, heir)[1..].flat_map(owner => given_by(sketch, heir, owner))
+  functions.filter_map(function => {
+    hidden = try current(sketch, heir.path, function.name()).first_where(other => {
+      other.parameters.size != function.parameters.size and not parents.any(parent => {
+        had = members(sketch, parent.path, function.name()).map(each => each.path)
+        had.has(function.path) and had.has(other.path)
+      })
+    })
+
+    "{heir.full_name()} inherits {function.name()} from {scope_of(function).join(".")}, "
+      + "which hides {hidden.full_name()}, whose parameters differ"
+  })
+}
+
 fn declaration_complaints(sketch: Sketch, item: Item) -> List<Text> {
   if item.form == :function { return gaps(sketch, item) + doubtful_texts(sketch, item) }
   unknown = item.parents.filter(name => named_type(sketch, item, name) is none)
@@ -394,7 +410,7 @@ fn declaration_complaints(sketch: Sketch, item: Item) -> List<Text> {
     messages.push("{item.full_name()} is its own ancestor")
   }
 
-  messages
+  messages + clashes(sketch, item)
 }
 
 // Returns every warning, in order of file and line.

@@ -30,6 +30,7 @@ pub type Problem =
   | missing_parameter(parameter: Text, function: Text)
   | missing_result(function: Text)
   | doubtful_text(parameter: Text, function: Text, written_for: Text, author: Text)
+  | clash(heir: Text, function: Text, giver: Text, hidden: Text)
 
 pub fn Problem.message(self) -> Text {
   match self {
@@ -58,5 +59,7 @@ pub fn Problem.message(self) -> Text {
     :doubtful_text(parameter, function, written_for, author) =>
       "{function} inherits the text for {parameter} from {written_for} in {author}, "
         + "whose parameters differ"
+    :clash(heir, function, giver, hidden) =>
+      "{heir} inherits {function} from {giver}, which hides {hidden}, whose parameters differ"
   }
 }

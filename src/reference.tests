@@ -180,11 +180,18 @@ test "the pages of a family of types are what the model says" (seed: u64, scale:
   expect_the_model_pages(sketches.family(seed, scale))
 }
 
-test "every warning is what the model says, with its file and line" (seed: u64, scale: Scale) {
-  sketch = sketches.generate(seed, scale)
+fn expect_the_model_warnings(sketch: Sketch) {
   warnings = of(sketch.sources()).warnings
   expect warnings.map(each => "{each.place.file}:{each.place.line}: {each.problem.message()}")
     == model.warnings(sketch).map(each => "{each.spot.file}:{each.spot.line}: {each.message}")
+}
+
+test "every warning is what the model says, with its file and line" (seed: u64, scale: Scale) {
+  expect_the_model_warnings(sketches.generate(seed, scale))
+}
+
+test "the warnings about a family of types are what the model says" (seed: u64, scale: Scale) {
+  expect_the_model_warnings(sketches.family(seed, scale))
 }
 
 // CR CR LF is what a file has after being converted for Windows twice.

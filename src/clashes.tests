@@ -1,0 +1,65 @@
+import ./helpers { warnings_in }
+import ./reference
+import ./sketches { Scale }
+
+// Each is shortened to its line, the type, the function, the type that gives it and what that
+// hides.
+fn clashes_in(source: Str) -> List<Text> {
+  warnings_in(source).filter_map(warning => {
+    rest = try warning.strip_suffix(", whose parameters differ")
+    rest.replace(" inherits", "").replace(" from", "").replace(", which hides", "")
+  })
+}
+
+test "each name gets one warning, which has full names and the first function that differs" {
+  source = `
+    module m {
+      type A { fn g()  fn f(x) }
+      type Same { fn f(y: Int) -> Int }
+      type B { fn f()  fn g(x) }
+      type C { fn f(x, y) }
+      type T : A, Same, B, C
+    }
+    `
+  expect clashes_in(source) == ["6: m.T g m.A m.B.g", "6: m.T f m.A m.B.f"]
+}
+
+const pair = "type A \{ fn f() }  type B \{ fn f(x) }\n"
+
+test "a pair that's passed over doesn't excuse a new one" {
+  expect clashes_in(
+    pair + "type P : A, B\ntype C \{ fn f(x) }  type D : C  type E : D\ntype T : P, E"
+  ) == ["2: P f A B.f", "4: T f A C.f"]
+}
+
+test "a type that's its own parent still has its clash" {
+  expect clashes_in(pair + "type T : T, Gone, A, A, B") == ["2: T f A B.f"]
+}
+
+test "two types on a cycle each have the pair already" {
+  expect clashes_in(pair + "type T : U, A, B\ntype U : T") == []
+}
+
+// This doesn't ask where the two meet, so it would notice a clash that's passed over everywhere.
+test "without a cycle, no page hides a different function in silence" (seed: u64, scale: Scale) {
+  loaded = reference.of(sketches.family(seed, scale).sources())
+  library = loaded.library
+  if loaded.warnings.any(each => each.problem is :own_ancestor(_)) { return }
+  for heir: Id, _ in library.declarations {
+    for name, functions in offers.of(library, heir) {
+      if functions.size < 2 or library.owner(functions[0]) == heir { continue }
+      if library.current(functions)
+          .map(id => arity(library, id))
+          .all(count => count == arity(library, functions[0])) {
+        continue
+      }
+
+      told = library.lineage(heir).map(id => library.full_name(id))
+      expect loaded.warnings.any(each => {
+        each.problem is :clash(where_met, function, _, _)
+          and told.has(where_met)
+          and function == name
+      })
+    }
+  }
+}
