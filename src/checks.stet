@@ -1,5 +1,5 @@
 // Compares each comment with the declaration below it.
-import ./clashes
+import ./clashes { Survey }
 import ./comments { Comment }
 import ./entries { Entry }
 import ./library { Id, Library, Signature }
@@ -219,10 +219,11 @@ pub fn warnings(library: Library) -> List<Warning> {
     every each in warnings_about(library, id) { result.has(each) }
   }
 
+  survey = Survey(library)
   var found = List<Warning>()
   for id: Id, _ in library.declarations {
     found.append(warnings_about(library, id))
-    found.append(clashes.warnings(library, id))
+    found.append(survey.warnings(library, id))
   }
 
   found

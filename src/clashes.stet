@@ -1,5 +1,5 @@
 // Finds where a function that a type inherits hides one with a different number of parameters.
-import ./library { Id, Library }
+import ./library { Declaration, Id, Library }
 import ./offers
 import ./problems { Warning }
 
@@ -9,8 +9,73 @@ data Suspect { functions: [Id], rivals: Set<Id> }
 
 fn arity(library: Library, function: Id) -> Int { library.signature(function).parameters.size }
 
-fn suspect(library: Library, heir: Id, functions: [Id]) -> Suspect? {
-  if library.owner(functions[0]) == heir { return none }
+// What's worked out once for a library, so that a type needn't go through all that it inherits.
+pub type Survey {
+  // For each type, its functions' names that another type has with another number of parameters.
+  contested: Map<Id, List<Text>>,
+  // How many of those a parent has, counting its ancestors'.
+  weights: Map<Id, Int>,
+}
+
+fn contested_in(library: Library) -> Map<Id, List<Text>> {
+  functions = library.declarations.flat_map(each => if each.kind is :type(_) {
+    each.members.values()
+  } else {
+    []
+  })
+
+  var first_arities = Map<Text, Int>(), names = Set<Text>()
+  for id in functions {
+    name = library.declarations[id].name
+    if first_arities.get_or_insert(name, arity(library, id)) != arity(library, id) {
+      names.add(name)
+    }
+  }
+
+  var contested = Map<Id, List<Text>>()
+  for id in functions {
+    name = library.declarations[id].name
+    if names.has(name) { contested.get_or_insert(library.owner(id), []).push(name) }
+  }
+
+  contested
+}
+
+// Two functions can only meet in a type that has several parents.
+fn can_join(declaration: Declaration, id: Id) -> Bool {
+  declaration.parents.count(parent => parent != id) > 1
+}
+
+pub fn Survey.new(library: Library) -> Survey {
+  contested = contested_in(library)
+  var weights = Map<Id, Int>()
+  for id: Id, declaration in library.declarations {
+    if contested.is_empty() or not can_join(declaration, id) { continue }
+    for parent in declaration.parents {
+      if weights.has(parent) { continue }
+      weights[parent] =
+        library.nearest_first(parent).keys().sum(owner => contested.get(owner)?.size else 0)
+    }
+  }
+
+  Survey { contested, weights }
+}
+
+// Returns the contested names that a type inherits from an ancestor that this parent lacks. Every
+// pair of any other name is one that the parent already has.
+fn Survey.names_beyond(self, library: Library, heir: Id, parent: Id) -> Set<Text> {
+  var ancestors = library.nearest_first(parent), names = Set<Text>()
+  known = ancestors.size
+  library.add_with_ancestors(edit ancestors, heir)
+  for at in known..ancestors.size {
+    if @contested.get(ancestors.key_at(at)) is some(declared) { names.extend(declared) }
+  }
+
+  names.retain(name => not library.declarations[heir].members.has(name))
+  names
+}
+
+fn suspect(library: Library, functions: [Id]) -> Suspect? {
   rivals = functions.filter(other => arity(library, other) != arity(library, functions[0]))
   if rivals.is_empty() { none } else { Suspect { functions, rivals: Set.of(rivals) } }
 }
@@ -27,14 +92,19 @@ fn pass_over_pairs_of(library: Library, parent: Id, edit suspects: List<Suspect>
 }
 
 // Returns a warning for each name that clashes in this type, in its page's order.
-pub fn warnings(library: Library, heir: Id) -> List<Warning> {
+pub fn Survey.warnings(self, library: Library, heir: Id) -> List<Warning> {
   declaration = library.declarations[heir]
-  parents = declaration.parents.filter(parent => parent != heir)
+  if not can_join(declaration, heir) or @contested.is_empty() { return [] }
 
-  // An only parent has every pair already.
-  if parents.size < 2 { return [] }
-  offered = offers.of(library, heir).values()
-  var suspects = offered.filter_map(functions => suspect(library, heir, functions))
+  // Any order gives the same answer, and the heaviest parent rules out the most.
+  parents = Set.of(declaration.parents)
+    .keys()
+    .filter(parent => parent != heir)
+    .sorted_by(parent => -@weights[parent])
+  names = @names_beyond(library, heir, parents[0])
+  if names.is_empty() { return [] }
+  offered = offers.named(library, heir, names).values()
+  var suspects = offered.filter_map(functions => suspect(library, functions))
   for parent in parents {
     if not suspects.is_empty() { pass_over_pairs_of(library, parent, edit suspects) }
   }

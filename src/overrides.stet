@@ -2,7 +2,7 @@
 part of library
 
 // Adds a type and its ancestors to a set that already has the ancestors of all that's in it.
-fn Library.add_with_ancestors(self, edit seen: Set<Id>, from: Id) {
+pub fn Library.add_with_ancestors(self, edit seen: Set<Id>, from: Id) {
   var at = seen.size
   seen.add(from)
   while at < seen.size {

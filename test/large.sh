@@ -63,3 +63,35 @@ awk 'BEGIN {
   print "fn f()"
 }' > comment.api
 expect_build comment 1 100000
+
+# Checks NAME.api, and counts its warnings.
+expect_check() {
+  code=0
+  "$PROGRAM" check "$1.api" 2> warnings || code=$?
+  counts="$code $(wc -l < warnings | tr -d ' ')"
+  [ "$counts" = "$2 $3" ] || { echo "$1: expected exit code $2 and $3 warnings, but got $counts"; exit 1; }
+}
+
+# 10,000 functions clash in Both. None of the 20,000 types below it should go through them again.
+awk 'BEGIN {
+  print "type A {"
+  for (f = 0; f < 10000; f++) print "/// One.\nfn f" f "()"
+  print "}\ntype B {"
+  for (f = 0; f < 10000; f++) print "/// Other.\n/// @param x more\nfn f" f "(x)"
+  print "}\ntype Both : A, B\ntype Mixin {\n/// Mixed.\nfn f0() }"
+  for (t = 0; t < 20000; t++) print "type T" t " : Both, Mixin"
+}' > clashes.api
+expect_check clashes 1 30000
+"$PROGRAM" members T19999 clashes.api > members
+[ "$(wc -l < members | tr -d ' ') $(tail -n 1 members)" = "10000 A.f9999()" ]
+
+# Each type lists all the earlier ones, and only the third is where the first two meet.
+awk 'BEGIN {
+  print "type T0 {\n/// One.\nfn f() }\ntype T1 {\n/// Other.\n/// @param x more\nfn f(x) }"
+  for (t = 2; t < 400; t++) {
+    printf "type T%d : T0", t
+    for (p = 1; p < t; p++) printf ", T%d", p
+    print ""
+  }
+}' > dense.api
+expect_check dense 1 1
