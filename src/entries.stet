@@ -243,11 +243,15 @@ pub fn of(library: Library, function: Id) -> Entry {
   merge(line)
 }
 
-// Returns the description that a function would get from these, if it had no comment of its own.
-pub fn description_among(library: Library, functions: [Id]) -> Passage? {
-  description(functions.map(id => Function {
-    id,
-    signature: library.signature(id),
-    comment: library.declarations[id].comment else no_comment,
-  }))
+// Returns the first paragraph of the description that a function without a comment would get, if it
+// overrode these.
+pub fn opening(library: Library, authors: [Id]) -> Passage? {
+  for author in authors {
+    if library.declarations[author].comment is some(comment)
+        and comment.description.first() is some(first) {
+      return Passage { author, paragraphs: [first] }
+    }
+  }
+
+  none
 }

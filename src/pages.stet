@@ -118,10 +118,7 @@ fn summary(site: Site, id: Id, member: Declaration) -> Html {
 fn inherited_item(site: Site, functions: [Id]) -> Html {
   listed = functions[0]
   name = site.link_to(listed, "{site.library.declarations[listed].name}")
-  opening = entries.description_among(site.library, functions).map(whole => {
-    Passage { author: whole.author, paragraphs: [whole.paragraphs[0]] }
-  })
-
+  opening = entries.opening(site.library, functions)
   "<dt>{function_signature(site, listed, name)}</dt><dd>{passage(site, opening, listed)}</dd>\n"
 }
 

@@ -1,7 +1,7 @@
 // Gives each declaration an address, and turns comments' text and links into HTML.
 import markup
 import ./library { Id, Library, TypePart }
-import ./names
+import ./names { Target }
 import ./prose { Link, Paragraph }
 
 pub type Site {
@@ -10,6 +10,19 @@ pub type Site {
   pub readonly files: Map<Id, Text>,
   // For each type that has any, the others that list it as a parent, in declaration order.
   pub readonly subtypes: Map<Id, Set<Id>>,
+  // Where each author's links lead. Inherited text is on many pages, and is only looked up once.
+  targets: Map<Id, Map<Text, Target?>>,
+}
+
+fn targets_in(library: Library) -> Map<Id, Map<Text, Target?>> {
+  var targets = Map<Id, Map<Text, Target?>>()
+  for id: Id, declaration in library.declarations {
+    comment = declaration.comment else continue
+    targets[id] =
+      Map.of(comment.links(), link => (link.name, names.resolve(library, id, link.name)))
+  }
+
+  targets
 }
 
 fn subtypes_in(library: Library) -> Map<Id, Set<Id>> {
@@ -39,7 +52,7 @@ pub fn Site.new(library: Library) -> Site {
     files[id] = if count == 1 { "{stem}.html" } else { "{stem}-{count}.html" }
   }
 
-  Site { library, files, subtypes: subtypes_in(library) }
+  Site { library, files, subtypes: subtypes_in(library), targets: targets_in(library) }
 }
 
 pub fn parameter_anchor(function: Str, parameter: Str) -> Text { "{function}.{parameter}" }
@@ -67,7 +80,7 @@ fn label_or_name(link: Link, name: Str) -> Html {
 // Shows a link from the comment of `author` as a part of the entry for `subject`. Those differ if
 // the text is inherited, and then a parameter is the subject's in the same position, if it has one.
 pub fn Site.link(self, link: Link, author: Id, subject: Id) -> Html {
-  match names.resolve(@library, author, link.name) {
+  match @targets[author][link.name] {
     some(:declaration(id)) => @link_to(id, label_or_name(link, link.name.trim_prefix(".")))
     some(:parameter(position)) => {
       (function, name) = match @parameter_name(subject, position) {

@@ -95,3 +95,10 @@ awk 'BEGIN {
   }
 }' > dense.api
 expect_check dense 1 1
+
+# Each type adds a function whose text has a link, so the pages list half a million inherited ones.
+awk 'BEGIN {
+  for (t = 0; t < 1000; t++) print "type T" t (t ? " : T" (t - 1) : "") " {\n/// Like {@link f0}.\nfn f" t "() }"
+}' > growing.api
+expect_build growing 1001 0
+[ "$(grep -c '^<h2>Inherited from' growing/T999.html)" = 999 ]
