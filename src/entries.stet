@@ -147,24 +147,24 @@ spec fn is_as_declared(function: Function, library: Library) -> Bool {
 }
 
 // Returns the function and then those that it overrides, in the order of its type's lineage.
-fn line_of(library: Library, function: Id) -> List<Function> {
-  claim result.first()?.id == function
-  claim result.map(each => each.id) == authors_for(library, function)
+fn authors_of(library: Library, function: Id) -> List<Id> {
+  claim result.first() == function
+  claim result == authors_for(library, function)
+
+  name = library.declarations[function].name
+  owners = library.lineage(library.owner(function))
+  owners.filter_map(owner => library.declarations[owner].members.get(name))
+}
+
+fn line_of(library: Library, authors: [Id]) -> List<Function> {
+  claim result.map(each => each.id) == authors
   claim every each in result { is_as_declared(each, library) }
 
-  declaration = library.declarations[function]
-  scope = declaration.scope else panic("a function is in a scope")
-  owners = library.lineage(scope)
-  var line = List<Function>()
-  for at, owner in owners {
-    invariant if at > 0 { line.first()?.id == function }
-
-    id = library.declarations[owner].members.get(declaration.name) else continue
-    :function(signature) = library.declarations[id].kind else panic("a type has only functions")
-    line.push(Function { id, signature, comment: library.declarations[id].comment else no_comment })
-  }
-
-  line
+  authors.map(id => Function {
+    id,
+    signature: library.signature(id),
+    comment: library.declarations[id].comment else no_comment,
+  })
 }
 
 spec type Part = description | parameter(position: Int) | result
@@ -205,7 +205,10 @@ spec fn keeps_own(passage: Passage?, library: Library, function: Id, part: Part)
     or (passage is some(found) and found.author == function and found.paragraphs == own)
 }
 
-pub fn of(library: Library, function: Id) -> Entry {
+// Returns the entry of the first of `authors`, which overrides the others.
+pub fn merged(library: Library, authors: [Id]) -> Entry {
+  require authors.size > 0
+  spec function = authors[0]
   spec declaration = library.declarations[function]
 
   // The rows are the function's own parameters, in declaration order.
@@ -220,8 +223,7 @@ pub fn of(library: Library, function: Id) -> Entry {
 
   claim keeps_own(result.returns, library, function, :result)
 
-  // Each part is from the function itself, or else from the first in the lineage that has it.
-  spec authors = authors_for(library, function)
+  // Each part is from the function itself, or else from the first of the others that has it.
   claim is_from_first(result.description, library, authors, :description)
   claim every at, row in result.parameters {
     is_from_first(row.passage, library, authors, :parameter(at))
@@ -233,7 +235,7 @@ pub fn of(library: Library, function: Id) -> Entry {
     result.returns is none
   }
 
-  line = line_of(library, function)
+  line = line_of(library, authors)
   prove every at, each in line {
     authors[at] == each.id
       and said_by(library, each.id, :result)
@@ -241,6 +243,14 @@ pub fn of(library: Library, function: Id) -> Entry {
   }
 
   merge(line)
+}
+
+pub fn of(library: Library, function: Id) -> Entry {
+  // So all that's claimed of `merged` holds for the function and its namesakes in its lineage.
+  spec authors = authors_for(library, function)
+  claim authors.first() == function and result == merged(library, authors)
+
+  merged(library, authors_of(library, function))
 }
 
 // Returns the first paragraph of the description that a function without a comment would get, if it

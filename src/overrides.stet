@@ -11,25 +11,30 @@ pub fn Library.add_with_ancestors(self, edit seen: Set<Id>, from: Id) {
   }
 }
 
-// Returns those of the functions that an earlier one overrides.
-fn Library.overridden_by_earlier(self, functions: [Id]) -> Set<Id> {
-  var seen = Set<Id>(), found = Set<Id>()
-  for at, function in functions {
-    if seen.has(@owner(function)) {
-      found.add(function)
-    } else if at + 1 < functions.size {
-      @add_with_ancestors(edit seen, @owner(function))
+// Returns the functions that no earlier one overrides, and the ancestors of all their types.
+fn Library.sift(self, functions: [Id]) -> (Set<Id>, Set<Id>) {
+  var kept = Set<Id>(), above = Set<Id>()
+  above.reserve(functions.size)
+  for function in functions {
+    if above.has(@owner(function)) { continue }
+    kept.add(function)
+    for parent in @declarations[@owner(function)].parents {
+      @add_with_ancestors(edit above, parent)
     }
   }
 
-  found
+  (kept, above)
 }
 
 // Of functions that have one name, returns those that no other of them overrides, in the same
 // order.
 pub fn Library.current(self, functions: [Id]) -> List<Id> {
-  // Searching in each direction keeps a function on a cycle from overriding itself.
-  by_earlier = @overridden_by_earlier(functions)
-  by_later = @overridden_by_earlier(functions.reversed())
-  functions.filter(function => not by_earlier.has(function) and not by_later.has(function))
+  if functions.size < 2 { return copy functions }
+  (kept, above) = @sift(functions)
+  if not kept.any(function => above.has(@owner(function))) { return kept.keys() }
+
+  // In a lineage, that takes a cycle. A function may then be overridden by a later one, or may only
+  // have come back to itself.
+  (kept_from_later, _) = @sift(functions.reversed())
+  kept.keys().filter(function => kept_from_later.has(function))
 }

@@ -84,12 +84,13 @@ fn overrides(site: Site, overridden: [Id]) -> Html {
   }
 }
 
-// `overridden` are all the functions of this one's name in its type's ancestors.
-fn function_section(site: Site, id: Id, signature: Signature, overridden: [Id]) -> Html {
+// `namesakes` are the function, and then all those of its name in its type's ancestors.
+fn function_section(site: Site, namesakes: [Id], signature: Signature) -> Html {
+  id = namesakes[0]
   name = site.library.declarations[id].name
-  entry = entries.of(site.library, id)
+  entry = entries.merged(site.library, namesakes)
   var html: Html = "<h3>{function_signature(site, id, "<b>{name}</b>")}</h3>\n"
-  html.add("{overrides(site, overridden)}{passage(site, entry.description, id)}\n")
+  html.add("{overrides(site, namesakes[1..])}{passage(site, entry.description, id)}\n")
   var rows = List<Html>()
   for position, row in entry.parameters {
     term: Html = "<dt id=\"{parameter_anchor(name, row.name)}\"><code>{row.name}</code></dt>"
@@ -137,7 +138,7 @@ fn members(site: Site, scope: Id) -> Html {
     match member.kind {
       :module => modules.push(summary(site, id, member))
       :type(_) => types.push(summary(site, id, member))
-      :function(signature) => functions.push(function_section(site, id, signature, namesakes[1..]))
+      :function(signature) => functions.push(function_section(site, namesakes, signature))
     }
   }
 
