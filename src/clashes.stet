@@ -3,10 +3,6 @@ import ./library { Declaration, Id, Library }
 import ./offers
 import ./problems { Warning }
 
-// All the functions of one name in a type's ancestors, and those of them that may clash with the
-// first, which is the one that it inherits.
-data Suspect { functions: [Id], rivals: Set<Id> }
-
 fn arity(library: Library, function: Id) -> Int { library.signature(function).parameters.size }
 
 // What's worked out once for a library, so that a type needn't go through all that it inherits.
@@ -75,15 +71,20 @@ fn Survey.names_beyond(self, library: Library, heir: Id, parent: Id) -> Set<Text
   names
 }
 
+// An inherited function, and the current ones of its name that have another number of parameters.
+data Suspect { inherited: Id, rivals: List<Id> }
+
 fn suspect(library: Library, functions: [Id]) -> Suspect? {
-  rivals = functions.filter(other => arity(library, other) != arity(library, functions[0]))
-  if rivals.is_empty() { none } else { Suspect { functions, rivals: Set.of(rivals) } }
+  count = arity(library, functions[0])
+  if functions.all(other => arity(library, other) == count) { return none }
+  rivals = library.current(functions).filter(other => arity(library, other) != count)
+  if rivals.is_empty() { none } else { Suspect { inherited: functions[0], rivals } }
 }
 
 fn pass_over_pairs_of(library: Library, parent: Id, edit suspects: List<Suspect>) {
   had = library.nearest_first(parent)
   for edit each in suspects {
-    if had.has(library.owner(each.functions[0])) {
+    if had.has(library.owner(each.inherited)) {
       each.rivals.retain(rival => not had.has(library.owner(rival)))
     }
   }
@@ -109,17 +110,13 @@ pub fn Survey.warnings(self, library: Library, heir: Id) -> List<Warning> {
     if not suspects.is_empty() { pass_over_pairs_of(library, parent, edit suspects) }
   }
 
-  suspects.filter_map(each => {
-    inherited = each.functions[0]
-    hidden = try library.current(each.functions).first_where(other => each.rivals.has(other))
-    Warning {
-      place: declaration.place,
-      problem: :clash(
-        library.full_name(heir),
-        library.declarations[inherited].name,
-        library.full_name(library.owner(inherited)),
-        library.full_name(hidden),
-      ),
-    }
+  suspects.map(each => Warning {
+    place: declaration.place,
+    problem: :clash(
+      library.full_name(heir),
+      library.declarations[each.inherited].name,
+      library.full_name(library.owner(each.inherited)),
+      library.full_name(each.rivals[0]),
+    ),
   })
 }
