@@ -62,7 +62,7 @@ pub fn Survey.new(library: Library) -> Survey {
 fn Survey.names_beyond(self, library: Library, heir: Id, parent: Id) -> Set<Text> {
   var ancestors = library.nearest_first(parent), names = Set<Text>()
   known = ancestors.size
-  library.add_with_ancestors(edit ancestors, heir)
+  library.add_ancestors(edit ancestors, heir)
   for at in known..ancestors.size {
     if @contested.get(ancestors.key_at(at)) is some(declared) { names.extend(declared) }
   }

@@ -127,7 +127,7 @@ fn merge(line: [Function]) -> Entry {
 const no_comment = Comment {}
 
 // The functions with this name that are declared in these types, in the same order.
-spec fn namesakes(library: Library, owners: [Id], name: Text) -> [Id] {
+pub spec fn namesakes(library: Library, owners: [Id], name: Text) -> [Id] {
   owners.filter_map(owner => library.declarations.get(Int(owner))?.members.get(name))
 }
 
@@ -253,9 +253,24 @@ pub fn of(library: Library, function: Id) -> Entry {
   merged(library, authors_of(library, function))
 }
 
+spec fn description_of(library: Library, author: Id) -> [Paragraph] {
+  if library.declarations.get(Int(author))?.comment is some(comment) {
+    comment.description
+  } else {
+    []
+  }
+}
+
 // Returns the first paragraph of the description that a function without a comment would get, if it
 // overrode these.
 pub fn opening(library: Library, authors: [Id]) -> Passage? {
+  claim match authors.first_where(author => not description_of(library, author).is_empty()) {
+    some(first) => result is some(found)
+      and found.author == first
+      and found.paragraphs == description_of(library, first)[..1]
+    none => result is none
+  }
+
   for author in authors {
     if library.declarations[author].comment is some(comment)
         and comment.description.first() is some(first) {

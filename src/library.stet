@@ -1,5 +1,5 @@
 // All the declarations of all the sources, as a tree of scopes.
-part lineage, overrides, proofs/library, proofs/lineage
+part lineage, overrides, proofs/library, proofs/lineage, proofs/overrides
 
 import ./comments { Comment }
 import ./problems { Place }

@@ -29,7 +29,7 @@ spec fn is_named(library: Library, id: Id, name: Str) -> Bool {
 }
 
 // Returns a scope's own member with this name, or else the first one in its lineage.
-fn member(library: Library, scope: Id, name: Str) -> Id? {
+pub fn member(library: Library, scope: Id, name: Str) -> Id? {
   claim result == first_member(library, library.lineage(scope), name)
   claim if library.declarations[scope].members.get(name) is some(own) { result == own }
   claim if result is some(found) { is_named(library, found, name) }

@@ -1,26 +1,76 @@
 // Works out all that a type offers: its own functions, and those that it inherits.
+import ./entries { namesakes }
 import ./library { Id, Library }
+import ./names
+
+proof fn first_namesake(library: Library, owners: [Id], name: Text) {
+  require every owner in owners { Int(owner) < library.declarations.size }
+  claim namesakes(library, owners, name).first()
+    == match owners.first_where(owner => library.declarations[owner].members.has(name)) {
+      some(first) => library.declarations[first].members.get(name)
+      none => none
+    }
+
+  if owners.size > 0 { first_namesake(library, owners[..owners.size - 1], name) }
+}
 
 // Returns each name that a scope has or inherits, in its page's order, with all the declarations of
 // that name in the scope's lineage. The first of those is the one that's listed.
 pub fn of(library: Library, scope: Id) -> Map<Text, List<Id>> {
+  spec owners = library.lineage(scope)
+  claim every name: Text {
+    (result.get(name) else []) == namesakes(library, owners, name)
+  }
+
+  // Nothing that the scope or an ancestor declares is left out, and nothing is listed twice.
+  claim every owner in owners {
+    every name, _ in library.declarations[owner].members { result.has(name) }
+  }
+
+  claim every name, ids in result {
+    ids.first() is some(listed) and library.declarations[listed].name == name
+  }
+
+  // The one that's listed is the one that a link to that member leads to.
+  claim every name: Text {
+    result.get(name)?.first() == names.member(library, scope, name)
+  } by {
+    first_namesake(library, owners, name)
+  }
+
   var found = Map<Text, List<Id>>()
-  for owner in library.lineage(scope) {
-    for name, id in library.declarations[owner].members { found.get_or_insert(name, []).push(id) }
+  for at, owner in library.lineage(scope) {
+    invariant every name: Text {
+      (found.get(name) else []) == namesakes(library, owners[..at], name)
+    }
+
+    invariant every _, ids in found { ids.size > 0 }
+
+    members = library.declarations[owner].members
+    for name, id in members {
+      invariant every other: Text {
+        (found.get(other) else [])
+          == namesakes(library, owners[..if _rest.has(other) { at } else { at + 1 }], other)
+      }
+
+      invariant every _, ids in found { ids.size > 0 }
+
+      found.get_or_insert(name, []).push(id)
+    }
   }
 
   found
 }
 
 // Returns just these names of `of`, without going through all the members of a large ancestor.
-pub fn named(library: Library, scope: Id, names: Set<Text>) -> Map<Text, List<Id>> {
+pub fn named(library: Library, scope: Id, wanted: Set<Text>) -> Map<Text, List<Id>> {
   var found = Map<Text, List<Id>>()
   for owner in library.lineage(scope) {
     members = library.declarations[owner].members
-    ids = if names.size < members.size {
-      names.filter_map(name => members.get(name)).sorted()
+    ids = if wanted.size < members.size {
+      wanted.filter_map(name => members.get(name)).sorted()
     } else {
-      members.filter_map((name, id) => if names.has(name) { id } else { none })
+      members.filter_map((name, id) => if wanted.has(name) { id } else { none })
     }
 
     for id in ids {

@@ -1,25 +1,71 @@
 // Which of several functions of one name are overridden by none of the others.
 part of library
 
-// Adds a type and its ancestors to a set that already has the ancestors of all that's in it.
-pub fn Library.add_with_ancestors(self, edit seen: Set<Id>, from: Id) {
-  var at = seen.size
-  seen.add(from)
-  while at < seen.size {
-    for parent in @declarations[seen.key_at(at)].parents { seen.add(parent) }
+// Whether this is an ancestor of the type that declares the function.
+spec fn Library.is_above(self, id: Id, function: Id) -> Bool {
+  @declarations.get(Int(function))?.scope is some(owner) and @descends(owner, id)
+}
+
+// Whether one function overrides another, given that they have the same name.
+spec fn Library.overrides(self, function: Id, other: Id) -> Bool {
+  function != other
+    and @declarations.get(Int(other))?.scope is some(owner)
+    and @is_above(owner, function)
+}
+
+spec fn Library.is_current(self, function: Id, functions: [Id]) -> Bool {
+  every other in functions { not @overrides(other, function) }
+}
+
+// Adds a type's ancestors to a set that already has the ancestors of all that's in it.
+pub fn Library.add_ancestors(self, edit seen: Set<Id>, from: Id) {
+  spec before = (old seen).keys()
+  claim if @is_closed(before) {
+    @is_closed(seen.keys())
+      and every id: Id { seen.has(id) == (before.has(id) or @descends(from, id)) }
+  }
+
+  var at = seen.size, child = from
+  loop {
+    invariant before.size <= at <= seen.size and before.is_prefix_of(seen.keys())
+    invariant every id in seen.keys() { before.has(id) or @descends(from, id) }
+    invariant child == from or @descends(from, child)
+    invariant child == from or every parent in @parents_of(from) { seen.has(parent) }
+    invariant every id in seen.keys()[before.size..at] {
+      id == child or every parent in @parents_of(id) { seen.has(parent) }
+    }
+
+    proof parents_are_ancestors(self, from, child)
+    seen.extend(@declarations[child].parents)
+    if at == seen.size { break }
+    child = seen.key_at(at)
     at += 1
+  }
+
+  prove if @is_closed(before) {
+    every id: Id {
+      if @descends(from, id) { seen.has(id) }
+    }
+  } by {
+    has_ancestors(self, seen.keys(), from)
   }
 }
 
 // Returns the functions that no earlier one overrides, and the ancestors of all their types.
 fn Library.sift(self, functions: [Id]) -> (Set<Id>, Set<Id>) {
+  claim @has_sifted(functions, functions.size, result.0, result.1)
+
   var kept = Set<Id>(), above = Set<Id>()
   above.reserve(functions.size)
-  for function in functions {
-    if above.has(@owner(function)) { continue }
-    kept.add(function)
-    for parent in @declarations[@owner(function)].parents {
-      @add_with_ancestors(edit above, parent)
+  for at, function in functions {
+    invariant @is_closed(above.keys()) and @has_sifted(functions, at, kept, above)
+
+    owner = @owner(function)
+    if above.has(owner) {
+      proof has_ancestors(self, above.keys(), owner)
+    } else {
+      kept.add(function)
+      @add_ancestors(edit above, owner)
     }
   }
 
@@ -29,12 +75,31 @@ fn Library.sift(self, functions: [Id]) -> (Set<Id>, Set<Id>) {
 // Of functions that have one name, returns those that no other of them overrides, in the same
 // order.
 pub fn Library.current(self, functions: [Id]) -> List<Id> {
+  claim if functions.all_distinct(each => each) {
+    result == functions.filter(function => @is_current(function, functions))
+  }
+
   if functions.size < 2 { return copy functions }
   (kept, above) = @sift(functions)
-  if not kept.any(function => above.has(@owner(function))) { return kept.keys() }
+  if not kept.any(function => above.has(@owner(function))) {
+    prove every function in functions {
+      if functions.all_distinct(each => each) {
+        kept.has(function) == @is_current(function, functions)
+      }
+    }
 
-  // In a lineage, that takes a cycle. A function may then be overridden by a later one, or may only
-  // have come back to itself.
-  (kept_from_later, _) = @sift(functions.reversed())
-  kept.keys().filter(function => kept_from_later.has(function))
+    return functions.filter(function => kept.has(function))
+  }
+
+  // In a lineage, only a cycle puts one of those above a later one, or above itself. A search from
+  // the other end tells which.
+  (from_the_end, _) = @sift(functions.reversed())
+  proof sifting_back_finds_later(self, functions, from_the_end)
+  prove every function in functions {
+    if functions.all_distinct(each => each) {
+      (kept.has(function) and from_the_end.has(function)) == @is_current(function, functions)
+    }
+  }
+
+  functions.filter(function => kept.has(function) and from_the_end.has(function))
 }
