@@ -10,8 +10,6 @@ spec fn Library.is_closed(self, ids: [Id]) -> Bool {
 proof fn parents_are_ancestors(library: Library, from: Id, child: Id) {
   require child == from or library.descends(from, child)
   claim every parent in library.parents_of(child) { library.descends(from, parent) } by {
-    prove library.reaches(child, child, Steps { count: 0 }.count)
-    prove library.descends(child, parent)
     descent_is_transitive(library, from, child, parent)
   }
 }
@@ -64,9 +62,5 @@ proof fn sifting_back_finds_later(library: Library, functions: [Id], kept: Set<I
         not library.overrides(functions[later], function)
       }
     }
-  } by {
-    prove if functions.all_distinct(each => each) { back.all_distinct(each => each) }
-    prove back[functions.size - 1 - at] == function
-    prove every later in 0..functions.size { back[functions.size - 1 - later] == functions[later] }
   }
 }
