@@ -649,3 +649,12 @@ test "a function that's declared again, or is overridden, doesn't clash" with sc
     `
   with_tool(() => { _ = page_after(two_closes + heirs, []) })
 }
+
+test "a plain comment inside an unclosed example lets two comments become one" with scenarios {
+  source = "/// Deletes everything.\n/// ```\n// fn wipe()\n/// Saves.\nfn save()\n"
+  with_tool(() => {
+    html = page_after(source, ["2: warning: this example has no closing line of backticks"])
+    expect between(html, "<p>", "</p>") == ["Deletes everything."]
+    expect between(html, "<pre><code>", "</code></pre>") == ["Saves."]
+  })
+}
