@@ -1,10 +1,12 @@
 # Notes
 
 ## Open questions
-- **Should a cycle silence a clash or an "Overrides"?** For now it can, by the letter of the rules,
-  and the cycle has its own warning. With `A : B, Reader, Writer` and `B : A`, each has a parent that
-  already has the pair, so neither is told of the clash. And if both declare `f`, each overrides the
-  other, so neither is current for a type below them.
+- **Should a public type list what it inherits from an internal one?** For now it does, by rule 11,
+  unless the function has its own mark. With `File : Base` and only `Base` marked, File's page and
+  `members` have `Base.read`. That has no full entry to link to, and no warning if it's undocumented.
+- **Should a page name something internal?** For now it does wherever it would have linked to it: in
+  a comment's link, a signature, "Inherits from", "Inherited from", "Overrides" and the source of
+  inherited text. The name is plain text, by rule 5, and there's no warning.
 
 ## Rules that must always hold
 1. A page lists a function's parameters in the order they're declared, each exactly once, whatever
@@ -22,9 +24,13 @@
 9. If a parameter inherits another's text from a list of another length, or one that has its name
    elsewhere, I'm told the file and the line.
 10. Without a cycle, a type's words never beat those of its own descendant.
-11. A type's page lists every function that it has, own or inherited, exactly once.
+11. A type's page lists every function that it has, own or inherited, exactly once, unless that
+    function is marked `@internal`.
 12. The function that it lists under a name is the one that a link to that member leads to.
 13. `members` and the page always agree.
+14. Nothing that I mark `@internal` gets a page or an entry.
+15. The tag changes no page and no warning of a library that doesn't use it. The warning for an
+    unknown tag only names it among the others.
 
 ## Other rules
 - Names are ASCII letters, digits and underscores. No word is reserved, so `type` can be a parameter.
@@ -39,6 +45,11 @@
   opening ones are shown as they are.
 - Backticks in a label are shown as they are.
 - `@return` means `@returns`. Of repeated tags, or of several comments on a module, the first is used.
+- `@internal` in a module's later comment still marks it, by rule 14. That comment gets its usual
+  warning, and nothing else in it is used or checked.
+- A marked function still overrides, hides and clashes. A type that has it lists no other function
+  under its name, by rule 12.
+- A link to something internal never goes on to an outer or overridden declaration of that name.
 - A tag with no text counts as a gap, and a tag that doesn't match its function is neither shown nor
   inherited.
 - An unknown tag, such as `@deprecated`, is left off the page along with its text.
@@ -51,8 +62,9 @@
   that it inherits, and then its subtypes.
 - An inherited function gets no second warning about its gaps.
 - A type that lists itself as a parent isn't its own subtype, and that parent excuses no clash.
+- A cycle may silence a clash or an "Overrides", since it has its own warning.
 - A type's clashes are reported in its page's order, after any warnings about its parents.
 - A page's file is its full name, cut to 200 bytes, with `-2`, `-3` and so on if an earlier page has
-  that name in any case.
+  that name in any case. Something internal has no page, so it takes no name.
 - `build` replaces each page whole. If a page's file is one of the sources, under any name or link,
   it writes nothing and exits with 2.
