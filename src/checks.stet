@@ -171,14 +171,14 @@ fn warnings_about(library: Library, id: Id) -> List<Warning> {
     every each in stale_tags(comment, signature, full_name) { result.has(each) }
   }
 
-  // A gap is reported at the function, whether or not it has a comment.
-  claim if declared.kind is :function(signature) {
+  // A gap is reported at the function, whether or not it has a comment, unless that's internal.
+  claim if declared.kind is :function(signature) and not library.is_internal(id) {
     every problem in gaps(entries.of(library, id), signature, full_name) {
       result.has(Warning { place: declared.place, problem })
     }
   }
 
-  // So is doubtful text, for each of its parameters.
+  // Doubtful text is reported there too, for each parameter, even if the function is internal.
   claim if declared.kind is :function(signature) {
     every at in 0..signature.parameters.size {
       if doubtful_text(library, entries.of(library, id), at, full_name) is some(problem) {
@@ -202,7 +202,10 @@ fn warnings_about(library: Library, id: Id) -> List<Warning> {
   if declaration.kind is :function(signature) {
     entry = entries.of(library, id)
     missing = gaps(entry, signature, name)
-    found.append(missing.map(problem => Warning { place: declaration.place, problem }))
+    if not missing.is_empty() and not library.is_internal(id) {
+      found.append(missing.map(problem => Warning { place: declaration.place, problem }))
+    }
+
     for at in 0..entry.parameters.size {
       if doubtful_text(library, entry, at, name) is some(problem) {
         found.push(Warning { place: declaration.place, problem })

@@ -7,7 +7,7 @@ import ./tokens { CommentLine }
 pub data Tag { text: Paragraph, place: Place }
 pub data Example { caption: Text, lines: List<Text> }
 
-// A tag with no text is left out, so whatever is here says something.
+// A tag that needs text and has none is left out, so whatever is here says something.
 pub data Comment {
   description: List<Paragraph> = [],
   // By name, in the order they were written.
@@ -15,6 +15,8 @@ pub data Comment {
   returns: Tag? = none,
   see_also: List<Link> = [],
   examples: List<Example> = [],
+  // Where its @internal is. That tag's text isn't kept, so nothing can show or check it.
+  mark: Place? = none,
 }
 
 spec fn has_links_of(links: [Link], paragraph: Paragraph) -> Bool {
@@ -65,6 +67,10 @@ fn Comment.add_tag(edit self, text: Str, place: Place, edit warnings: List<Warni
       }
 
       @see_also.push(link)
+    }
+    "@internal" => {
+      if @mark is not none { return :repeated_tag(tag) }
+      @mark = place
     }
     else => return :unknown_tag(tag)
   }

@@ -52,7 +52,7 @@ test "tags that are unknown, empty or repeated are reported and left out" {
   expect comment.parameters.get("a")?.text == words("first")
   expect comment.returns?.text == words("first")
   expect warnings == [
-    "1: @parm isn't a tag: the tags are @param, @returns and @see",
+    "1: @parm isn't a tag: the tags are @param, @returns, @see and @internal",
     "2: @param has no text",
     "3: @param a has no text",
     "5: @param a is repeated, and the first one is used",
@@ -117,4 +117,19 @@ test "whatever an example holds is kept, and changes nothing around it" (inside:
   expect comment.description == [words("After.")]
   expect comment.parameters.values().map(tag => tag.text) == [words("real")]
   expect comment.returns?.text == words("real")
+}
+
+test "@internal needs no text, and any that it has is neither kept nor checked" {
+  note = each("", " Goes soon.", " \{@link gone}\nand \{@link")
+  (comment, warnings) = read("Before.\n@internal{note}\n\nAfter.")
+  expect warnings.is_empty()
+  expect comment == Comment {
+    description: [words("Before."), words("After.")],
+    mark: Place { file: 0, line: 2 },
+  }
+}
+
+test "nothing but the tag itself is a mark" {
+  text = each("Not @internal", "```\n@internal\n```", "@internally", "@Internal", "@see @internal")
+  expect read(text).0.mark is none
 }

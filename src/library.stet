@@ -82,6 +82,8 @@ pub data Declaration {
   // The module or type that it's declared in. Only the top level has none.
   scope: Id?,
   comment: Comment? = none,
+  // Whether it has an @internal of its own.
+  is_marked: Bool = false,
   members: Map<Text, Id> = Map(),
   // A type's parents, which are looked up once all the sources have been read.
   parents: List<Id> = [],
@@ -134,6 +136,8 @@ pub fn Library.set_comment(edit self, id: Id, take comment: Comment) {
   @declarations[id].comment = comment
 }
 
+pub fn Library.mark(edit self, id: Id) { @declarations[id].is_marked = true }
+
 pub fn Library.set_parents(edit self, id: Id, take parents: List<Id>) {
   @declarations[id].parents = parents
 }
@@ -155,6 +159,11 @@ pub fn Library.outward(self, from: Id) -> List<Id> {
   }
 
   scopes
+}
+
+// Whether a declaration is marked, or is inside something that is. A type's parents don't count.
+pub fn Library.is_internal(self, id: Id) -> Bool {
+  @outward(id).any(each => @declarations[each].is_marked)
 }
 
 spec fn Library.parents_of(self, id: Id) -> [Id] {

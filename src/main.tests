@@ -295,7 +295,7 @@ test "a parameter that's only renamed, is kept or has its own text isn't reporte
 test "a color code in a tag's name doesn't reach the terminal" with scenarios {
   with_tool(() => {
     _ = page_after("/// Does it.\n/// @foo\u{1b}[31m red\nfn f()\n", [
-      `2: warning: @foo\x1b[31m isn't a tag: the tags are @param, @returns and @see`,
+      `2: warning: @foo\x1b[31m isn't a tag: the tags are @param, @returns, @see and @internal`,
     ])
   })
 }
@@ -656,5 +656,78 @@ test "a plain comment inside an unclosed example lets two comments become one" w
     html = page_after(source, ["2: warning: this example has no closing line of backticks"])
     expect between(html, "<p>", "</p>") == ["Deletes everything."]
     expect between(html, "<pre><code>", "</code></pre>") == ["Saves."]
+  })
+}
+
+test "a marked function needs no documentation, and its note isn't checked" with scenarios {
+  source = `
+    /// @internal
+    fn trace(level: Int) -> Text
+
+    type Buffer {
+      /// Makes more room.
+      /// @internal Goes in 3.0, once {@link nowhere} is done.
+      fn grow(by: Int) -> Int
+    }
+    `
+  with_tool(() => { _ = page_after(source, []) })
+}
+
+// Writes a.api and b.api, of which only the second marks io.pool.
+fn write_pool() {
+  write_file(
+    "a.api",
+    `
+      module io {
+        module pool {
+          fn take(size: Int) -> Bytes
+          type Slab { fn reset() }
+        }
+      }
+      `,
+  )
+  write_file(
+    "b.api",
+    `
+      module io {
+        /// @internal
+        module pool {
+          module deep { fn count() -> Int }
+        }
+      }
+      `,
+  )
+}
+
+test "nothing in a marked module needs documentation, whichever file it's in" with scenarios {
+  with_tool(() => {
+    write_pool()
+    expect run_command("check {each("a.api b.api", "b.api a.api")}") == CommandResult {}
+  })
+}
+
+test "a marked function keeps its other warnings" with scenarios {
+  with_tool(() => {
+    _ = page_after("/// @internal\n/// @param ms how long\nfn wait(seconds: Int)\n", [
+      "2: warning: wait has no parameter named ms",
+    ])
+    _ = page_after(file_type + "type Temp : File \{\n  /// @internal\n  fn open(mode)\n}\n", [
+      "9: warning: Temp.open inherits the text for mode from path in File.open, whose parameters differ",
+    ])
+  })
+}
+
+test "a second @internal is a repeated tag" with scenarios {
+  with_tool(() => {
+    _ = page_after("/// @internal\n/// @internal again\nfn trace(level: Int)\n", [
+      "2: warning: @internal is repeated, and the first one is used",
+    ])
+  })
+}
+
+test "a function that overrides an internal one still needs documentation" with scenarios {
+  base = each("/// @internal\ntype A \{ fn f() }", "type A \{\n/// @internal\nfn f() }")
+  with_tool(() => {
+    _ = page_after("type B : A \{ fn f() }\n{base}", ["1: warning: B.f isn't documented"])
   })
 }

@@ -6,6 +6,11 @@ fn find(sketch: Sketch, path: [Text]) -> Item? {
   sketch.items.first_where(item => item.path == path)
 }
 
+// Whether this is marked, or is inside something marked.
+pub fn is_internal(sketch: Sketch, path: [Text]) -> Bool {
+  sketch.items.any(item => item.is_marked and item.path == path.first_items(item.path.size))
+}
+
 fn split(name: Str) -> List<Text> { name.trim_prefix(".").split('.').map(part => "{part}") }
 
 // The scopes that a name may start in, innermost first.
@@ -351,6 +356,7 @@ fn comment_complaints(sketch: Sketch, item: Item) -> List<Complaint> {
 }
 
 fn gaps(sketch: Sketch, function: Item) -> List<Text> {
+  if is_internal(sketch, function.path) { return [] }
   name = function.full_name()
   var parts: List<(Part, Text)> = [(:description, "{name} has no description")]
   for at, parameter in function.parameters {

@@ -92,7 +92,9 @@ fn Cursor.heading(edit self, is_in_type: Bool) -> (Text, Kind) {
 
 fn attach(edit library: Library, id: Id, lines: [CommentLine], edit warnings: List<Warning>) {
   if library.declarations[id].comment is none {
-    library.set_comment(id, comments.parse(lines, edit warnings))
+    comment = comments.parse(lines, edit warnings)
+    if comment.mark is not none { library.mark(id) }
+    library.set_comment(id, comment)
   } else {
     problem = Problem.repeated_module_comment(library.full_name(id))
     warnings.push(Warning { place: lines[0].place, problem })

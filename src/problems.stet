@@ -41,7 +41,7 @@ pub fn Problem.message(self) -> Text {
       "the link to {name} is in the label of @see, which is shown as plain text"
     :unclosed_example => "this example has no closing line of backticks"
     :unknown_tag("@example") => "@example isn't a tag: put an example between two lines of ```"
-    :unknown_tag(tag) => "{tag} isn't a tag: the tags are @param, @returns and @see"
+    :unknown_tag(tag) => "{tag} isn't a tag: the tags are @param, @returns, @see and @internal"
     :empty_tag(tag) => "{tag} has no text"
     :repeated_tag(tag) => "{tag} is repeated, and the first one is used"
     :tag_outside_function(tag, name) => "{tag} doesn't apply to {name}, which isn't a function"

@@ -21,6 +21,7 @@ pub data Item {
   parameters: List<Text> = [],
   result_type: Text? = none,
   notes: List<Note> = [],
+  is_marked: Bool = false,
   spot: Spot = Spot { file: 0, line: 0 },
 }
 
@@ -37,6 +38,8 @@ pub data Sketch {
   files: List<List<Text>> = [[]],
   // Mistakes that were made on purpose, and that change no page.
   slips: List<Complaint> = [],
+  // How likely each place in a comment is to get an @internal.
+  mark_chance: F64 = 0.0,
 }
 
 pub fn Sketch.sources(self) -> List<Text> { @files.map(lines => lines.join("\n")) }
@@ -158,8 +161,25 @@ fn Sketch.write_note(edit self, edit rng: Rng, subject: Subject) -> Note {
   Note { subject, words, link, spot, link_spot }
 }
 
+// Its note would get a warning if it were checked.
+fn Sketch.write_mark(edit self, edit rng: Rng) -> Spot {
+  notes: List<Text> = ["", " Private.", "\t\{@link gone}", "\n/// Private \{@link"]
+  "/// @internal{pick(edit rng, notes)}".lines().map(line => @write(line))[0]
+}
+
+fn Sketch.maybe_mark(edit self, edit rng: Rng, at: Int) {
+  if not rng.chance(@mark_chance) { return }
+  spot = @write_mark(edit rng)
+  if @items[at].is_marked {
+    @slips.push(Complaint { spot, message: "@internal is repeated, and the first one is used" })
+  }
+
+  @items[at].is_marked = true
+}
+
 // Tags may be missing, repeated or out of order, or be about something that isn't there.
 fn Sketch.write_comment(edit self, edit rng: Rng, at: Int) {
+  @maybe_mark(edit rng, at)
   for _ in 0..rng.below(if @items[at].form == :function { 6 } else { 3 }) {
     parameter = Subject.parameter(pick(edit rng, @items[at].parameters + few_names))
     subject = pick(edit rng, [Subject.description, :returns, :see, parameter, parameter, parameter])
@@ -168,9 +188,10 @@ fn Sketch.write_comment(edit self, edit rng: Rng, at: Int) {
     _ = @slip(
       edit rng,
       "/// @parm a b",
-      "@parm isn't a tag: the tags are @param, @returns and @see",
+      "@parm isn't a tag: the tags are @param, @returns, @see and @internal",
     )
     _ = @slip(edit rng, "/// @param a", "@param a has no text")
+    @maybe_mark(edit rng, at)
   }
 }
 
@@ -181,6 +202,7 @@ fn Sketch.write_leftover(edit self, edit rng: Rng) {
   parts: List<Text> = [
     "/// Left over.",
     "/// @param a left over",
+    "/// @internal",
     "///",
     "/// ```\n/// old()\n/// ```",
   ]
@@ -211,7 +233,7 @@ fn Sketch.write_item(edit self, edit rng: Rng, at: Int) {
 }
 
 fn Sketch.reopen(edit self, edit rng: Rng, path: [Text]) {
-  if @items.any(item => item.path == path and not item.notes.is_empty()) {
+  if @items.any(item => item.path == path and (item.is_marked or not item.notes.is_empty())) {
     message = "module {path.join(".")} already has a comment, and that one is used"
     _ = @slip(edit rng, "/// Again.", message)
   }
@@ -219,9 +241,10 @@ fn Sketch.reopen(edit self, edit rng: Rng, path: [Text]) {
   _ = @write("module {path[path.size - 1]} \{")
 }
 
-// The modules around each item are opened again for it, perhaps in a new file.
+// The modules around each item are opened again for it, perhaps in a new file. About half of the
+// libraries have no marks.
 fn written(edit rng: Rng, take items: List<Item>) -> Sketch {
-  var sketch = Sketch { items }, at = 0
+  var sketch = Sketch { items, mark_chance: pick(edit rng, [0.0, 0.0, 0.05, 0.15]) }, at = 0
   while at < sketch.items.size {
     item = sketch.items[at]
     if rng.chance(0.25) { sketch.files.push([]) }
