@@ -89,3 +89,11 @@ test "a no-break space is text, unless it's directly after the slashes" {
   line = each(" \u{a0}@param a b", "\u{a0}\u{a0}@param a b", " \u{a0}```", " \u{a0}")
   expect warnings_in("///{line}\nfn f(a)") == ["2: f has no @param for a"]
 }
+
+test "a module's later comment can mark it, and nothing else in that is checked" {
+  first = "/// Pools.\nmodule pool \{ fn take() }\n"
+  repeated = "3: module pool already has a comment, and that one is used"
+  expect warnings_in("{first}/// \{@link}\n/// @internal\nmodule pool") == [repeated]
+  expect warnings_in("{first}/// ```\n/// @internal\nmodule pool")
+    == ["2: pool.take isn't documented", repeated]
+}

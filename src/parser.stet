@@ -91,10 +91,14 @@ fn Cursor.heading(edit self, is_in_type: Bool) -> (Text, Kind) {
 }
 
 fn attach(edit library: Library, id: Id, lines: [CommentLine], edit warnings: List<Warning>) {
+  var flaws = List<Warning>()
+  comment = comments.parse(lines, edit flaws)
+
+  // A module's later comment isn't used, but ignoring a mark there would publish the module.
+  if comment.mark is not none { library.mark(id) }
   if library.declarations[id].comment is none {
-    comment = comments.parse(lines, edit warnings)
-    if comment.mark is not none { library.mark(id) }
     library.set_comment(id, comment)
+    warnings.append(flaws)
   } else {
     problem = Problem.repeated_module_comment(library.full_name(id))
     warnings.push(Warning { place: lines[0].place, problem })

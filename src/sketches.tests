@@ -233,9 +233,15 @@ fn Sketch.write_item(edit self, edit rng: Rng, at: Int) {
 }
 
 fn Sketch.reopen(edit self, edit rng: Rng, path: [Text]) {
-  if @items.any(item => item.path == path and (item.is_marked or not item.notes.is_empty())) {
+  at = @items.find_where(item => item.path == path) else panic("the module is declared")
+  if @items[at].is_marked or not @items[at].notes.is_empty() {
     message = "module {path.join(".")} already has a comment, and that one is used"
-    _ = @slip(edit rng, "/// Again.", message)
+    if @slip(edit rng, "/// Again.", message) and rng.chance(4.0 * @mark_chance) {
+      _ = @write_mark(edit rng)
+      @items[at].is_marked = true
+    }
+  } else {
+    @maybe_mark(edit rng, at)
   }
 
   _ = @write("module {path[path.size - 1]} \{")
