@@ -110,7 +110,7 @@ fn print_members(name: Str, sources: Sources) {
   library = load(sources).library
   id = names.resolve_type(library, library.top(), name)
     else fail Stop { outcome: :bad_input, message: "refdoc: {name} isn't a type" }
-  for _, functions in offers.of(library, id) {
+  for _, functions in offers.listed(library, id) {
     Console.print("{library.full_name(functions[0])}{library.signature(functions[0]).text()}")
   }
 }

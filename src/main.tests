@@ -731,3 +731,71 @@ test "a function that overrides an internal one still needs documentation" with 
     _ = page_after("type B : A \{ fn f() }\n{base}", ["1: warning: B.f isn't documented"])
   })
 }
+
+test "members leaves out marked functions, own or inherited" with scenarios {
+  source = `
+    module io {
+      type Reader {
+        /// @internal
+        fn refill()
+        fn read(count: Int) -> Bytes
+      }
+      type File : Reader {
+        fn seek(to: Int)
+        /// The system's number for it.
+        /// @internal
+        fn descriptor() -> Int
+      }
+    }
+    `
+  with_tool(() => {
+    expect members_of("io.File", source)
+      == CommandResult { stdout: "io.File.seek(to: Int)\nio.Reader.read(count: Int) -> Bytes\n" }
+  })
+}
+
+test "@internal in a sentence or an example marks nothing" with scenarios {
+  source = `
+    type Tags {
+      /// Reads a tag such as @internal from a line.
+      fn read()
+      /// Writes one.
+      /// ```
+      /// @internal
+      /// ```
+      fn write()
+    }
+    `
+  with_tool(() => {
+    expect members_of("Tags", source) == CommandResult { stdout: "Tags.read()\nTags.write()\n" }
+  })
+}
+
+const marked_override = `
+  type A {
+    /// Waits.
+    fn wait()
+  }
+  type B : A {
+    /// Waits for {@link ms}.
+    /// @internal Only for tests.
+    fn wait(ms)
+  }
+  type C : B
+  type D : B { fn wait() }
+  `
+
+test "a marked function doesn't uncover the one that it overrides" with scenarios {
+  name = each("B", "C")
+  with_tool(() => {
+    expect not page_after(marked_override, [], name).contains("wait")
+    expect members_of(name, marked_override) == CommandResult {}
+  })
+}
+
+test "a marked function hands on its text, but not its mark, and gets no link" with scenarios {
+  with_tool(() => {
+    expect outline(page_after(marked_override, [], "D"))[3..]
+      == ["Functions", "fn wait()", "Overrides B.wait", "Waits for ms. (from B.wait)"]
+  })
+}

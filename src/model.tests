@@ -81,10 +81,13 @@ fn given_by(sketch: Sketch, heir: Item, ancestor: [Text]) -> List<Item> {
   })
 }
 
+fn unmarked(items: [Item]) -> List<Item> { items.filter(item => not item.is_marked) }
+
 // What the `members` command prints.
 pub fn interface(sketch: Sketch, heir: Item) -> Text {
   var text = ""
-  for function in precedence(sketch, heir).flat_map(owner => given_by(sketch, heir, owner)) {
+  functions = precedence(sketch, heir).flat_map(owner => given_by(sketch, heir, owner))
+  for function in unmarked(functions) {
     arrow: Text = if function.result_type is some(name) { " -> {name}" } else { "" }
     text.add("{function.full_name()}({function.parameters.join(", ")}){arrow}\n")
   }
@@ -147,13 +150,21 @@ fn address(item: Item) -> Text {
   "{file_of(item.path[..item.path.size - 1])}#{item.name()}"
 }
 
-// A note from the comment of `author`, as it's shown for `subject`. A link is [ADDRESS label].
+// A link is [ADDRESS label], or just the label if there's nothing to lead to.
+fn link_to(_sketch: Sketch, item: Item, label: Str, parameter: Str = "") -> Text {
+  if item.form == :function and item.is_marked { return label }
+  "[{address(item)}{if parameter.is_empty() { "" } else { "." }}{parameter} {label}]"
+}
+
+fn full_link(sketch: Sketch, item: Item) -> Text { link_to(sketch, item, item.full_name()) }
+
+// A note from the comment of `author`, as it's shown for `subject`.
 fn shown(sketch: Sketch, note: Note, author: Item, subject: Item) -> Text {
   link: Text = match meaning(sketch, author, note.link) {
-    some(:item(item)) => "[{address(item)} {note.link.trim_prefix(".")}]"
+    some(:item(item)) => link_to(sketch, item, note.link.trim_prefix("."))
     some(:parameter(at)) => {
       owner = if at < subject.parameters.size { subject } else { author }
-      "[{address(owner)}.{owner.parameters[at]} {owner.parameters[at]}]"
+      link_to(sketch, owner, owner.parameters[at], parameter: owner.parameters[at])
     }
     none => note.link
   }
@@ -162,14 +173,14 @@ fn shown(sketch: Sketch, note: Note, author: Item, subject: Item) -> Text {
 }
 
 fn shown_type(sketch: Sketch, user: Item, name: Str) -> Text {
-  if named_type(sketch, user, name) is some(found) { "[{address(found)} {name}]" } else { name }
+  if named_type(sketch, user, name) is some(found) { link_to(sketch, found, name) } else { name }
 }
 
 fn passage(sketch: Sketch, function: Item, part: Part) -> List<Text> {
   author = author_of(sketch, function, part) else return ["Not documented."]
   var lines = own_notes(author, part).map(note => shown(sketch, note, author, function))
   if author.path != function.path {
-    var source: Text = "[{address(author)} {author.full_name()}]"
+    var source = full_link(sketch, author)
     if part is :position(at) and author.parameters[at] != function.parameters[at] {
       source = "{author.parameters[at]} in {source}"
     }
@@ -197,18 +208,18 @@ fn inherited_text(sketch: Sketch, heir: Item, function: Item) -> Text {
   author = author_of(supposed, again, :description) else return "Not documented."
   text = shown(sketch, own_notes(author, :description)[0], author, function)
   if author.path == function.path { return text }
-  "{text} (from [{address(author)} {author.full_name()}])"
+  "{text} (from {full_link(sketch, author)})"
 }
 
 fn inherited(sketch: Sketch, heir: Item) -> List<Text> {
   var lines = List<Text>()
   for ancestor in precedence(sketch, heir)[1..] {
-    for at, function in given_by(sketch, heir, ancestor) {
+    for at, function in unmarked(given_by(sketch, heir, ancestor)) {
       if at == 0 {
         lines.push("Inherited from [{file_of(ancestor)} {ancestor.join(".")}]")
       }
 
-      lines.push(signature(sketch, function, "[{address(function)} {function.name()}]"))
+      lines.push(signature(sketch, function, link_to(sketch, function, function.name())))
       lines.push(inherited_text(sketch, heir, function))
     }
   }
@@ -216,20 +227,20 @@ fn inherited(sketch: Sketch, heir: Item) -> List<Text> {
   lines
 }
 
-fn full_links(items: [Item]) -> Text {
-  items.map(item => "[{address(item)} {item.full_name()}]").join(", ")
+fn full_links(sketch: Sketch, items: [Item]) -> Text {
+  items.map(item => full_link(sketch, item)).join(", ")
 }
 
 fn subtypes(sketch: Sketch, parent: Item) -> List<Text> {
   children =
     sketch.items.filter(item => item.path != parent.path and is_parent(sketch, parent, item))
-  if children.is_empty() { [] } else { ["Subtypes", full_links(children)] }
+  if children.is_empty() { [] } else { ["Subtypes", full_links(sketch, children)] }
 }
 
 fn section(sketch: Sketch, function: Item) -> List<Text> {
   var lines: List<Text> = [signature(sketch, function, function.name())]
   overridden = current(sketch, scope_of(function), function.name())
-  if not overridden.is_empty() { lines.push("Overrides {full_links(overridden)}") }
+  if not overridden.is_empty() { lines.push("Overrides {full_links(sketch, overridden)}") }
   lines += passage(sketch, function, :description)
   if not function.parameters.is_empty() { lines.push("Parameters") }
   for at, name in function.parameters {
@@ -269,7 +280,7 @@ pub fn page(sketch: Sketch, path: [Text]) -> List<Text> {
   }
 
   for (form, heading) in [(Form.module, "Modules"), (:type, "Types"), (:function, "Functions")] {
-    for at, item in sketch.items.filter(item => item.is_in(path) and item.form == form) {
+    for at, item in unmarked(sketch.items).filter(item => item.is_in(path) and item.form == form) {
       if at == 0 { lines.push(heading) }
       if form == :function {
         lines += section(sketch, item)

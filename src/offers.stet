@@ -15,7 +15,7 @@ proof fn first_namesake(library: Library, owners: [Id], name: Text) {
 }
 
 // Returns each name that a scope has or inherits, in its page's order, with all the declarations of
-// that name in the scope's lineage. The first of those is the one that's listed.
+// that name in the scope's lineage. The first of those is the one that the scope has.
 pub fn of(library: Library, scope: Id) -> Map<Text, List<Id>> {
   spec owners = library.lineage(scope)
   claim every name: Text {
@@ -60,6 +60,14 @@ pub fn of(library: Library, scope: Id) -> Map<Text, List<Id>> {
   }
 
   found
+}
+
+// Returns the names of `of` that the reference shows. A marked member takes its name with it, since
+// the scope doesn't have the functions that it overrides or hides.
+pub fn listed(library: Library, scope: Id) -> Map<Text, List<Id>> {
+  var offered = of(library, scope)
+  offered.retain((_, ids) => not library.declarations[ids[0]].is_marked)
+  offered
 }
 
 // Returns just these names of `of`, without going through all the members of a large ancestor.

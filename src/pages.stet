@@ -126,7 +126,7 @@ fn inherited_item(site: Site, functions: [Id]) -> Html {
 fn members(site: Site, scope: Id) -> Html {
   var modules = List<Html>(), types = List<Html>(), functions = List<Html>()
   var inherited = Map<Id, List<Html>>()
-  for _, namesakes in offers.of(site.library, scope) {
+  for _, namesakes in offers.listed(site.library, scope) {
     id = namesakes[0]
     owner = site.library.owner(id)
     if owner != scope {

@@ -57,7 +57,9 @@ pub fn Site.new(library: Library) -> Site {
 
 pub fn parameter_anchor(function: Str, parameter: Str) -> Text { "{function}.{parameter}" }
 
+// An internal function has no entry, so a link to it is just its label.
 fn Site.link_into_page(self, function: Id, anchor: Str, label: Html) -> Html {
+  if @library.declarations[function].is_marked { return label }
   scope = @library.declarations[function].scope else panic("a function is in a scope")
   file = @files.get(scope) else panic("every scope has a page")
   "<a href=\"./{file}#{anchor}\">{label}</a>"
