@@ -1,5 +1,6 @@
 // These tests run the real main on a simulated machine.
 import file_details
+import io
 import server/scenarios { CommandResult, check_concurrent, read_file, run_command, write_file }
 import ./helpers { between, outline }
 import ./model
@@ -563,8 +564,9 @@ test "members and the page agree" (seed: u64, scale: Scale) with scenarios {
   with_tool(() => {
     write_file("a.api", source)
     expect run_command("build a.api -o docs").exit_code == 0
-    for name in sketch.items.filter(item => item.form == :type).map(item => item.full_name())
-        + ["Typed"] {
+    types =
+      sketch.items.filter(item => item.form == :type and not model.is_internal(sketch, item.path))
+    for name in types.map(item => item.full_name()) + ["Typed"] {
       expect read_file("docs/{name}.html") is some(html)
         and listed_on(html, name) == members_of(name, source).stdout
     }
@@ -797,5 +799,66 @@ test "a marked function hands on its text, but not its mark, and gets no link" w
   with_tool(() => {
     expect outline(page_after(marked_override, [], "D"))[3..]
       == ["Functions", "fn wait()", "Overrides B.wait", "Waits for ms. (from B.wait)"]
+  })
+}
+
+test "build leaves out all that's marked, and all that's inside it" with scenarios {
+  source = `
+    module io {
+      type Reader {
+        /// Skips a line.
+        fn skip()
+        /// @internal Goes in 3.0.
+        fn refill()
+      }
+      type File : Reader
+      /// For tests.
+      /// @internal
+      type Stub : Reader { fn feed(data: Bytes) }
+      /// @internal
+      module pool { type Slab : Reader }
+      /// @internal
+      fn trace(level: Int)
+    }
+    `
+  with_tool(() => {
+    expect outline(page_after(source, [], "io.Reader")).last_items(2)
+      == ["Subtypes", "[io.File.html io.File]"]
+    expect io.list_names("docs") == ["index.html", "io.File.html", "io.Reader.html", "io.html"]
+    for name in io.list_names("docs") {
+      html = read_file("docs/{name}") else panic("it was just listed")
+      for word in ["Stub", "pool", "Slab", "refill", "trace", "Goes in 3.0"] {
+        expect not html.contains(word)
+      }
+    }
+  })
+}
+
+test "a public type still lists the unmarked functions of an internal parent" with scenarios {
+  source = `
+    /// @internal
+    type Base {
+      /// Copies {@link count} bytes.
+      fn copy(count) -> Base
+      /// @internal
+      fn refill()
+    }
+    type File : Base
+    `
+  with_tool(() => {
+    expect outline(page_after(source, [], "File"))[2..] == [
+      "Inherits from Base",
+      "Inherited from Base",
+      "fn copy(count) -&gt; Base",
+      "Copies count bytes.",
+    ]
+    expect members_of("File", source) == CommandResult { stdout: "Base.copy(count) -> Base\n" }
+  })
+}
+
+test "build removes no page of a type that has since been marked" with scenarios {
+  with_tool(() => {
+    before = page_after("type T", [], "T")
+    expect page_after("/// @internal\ntype T", [], "T") == before
   })
 }

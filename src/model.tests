@@ -151,8 +151,8 @@ fn address(item: Item) -> Text {
 }
 
 // A link is [ADDRESS label], or just the label if there's nothing to lead to.
-fn link_to(_sketch: Sketch, item: Item, label: Str, parameter: Str = "") -> Text {
-  if item.form == :function and item.is_marked { return label }
+fn link_to(sketch: Sketch, item: Item, label: Str, parameter: Str = "") -> Text {
+  if is_internal(sketch, item.path) { return label }
   "[{address(item)}{if parameter.is_empty() { "" } else { "." }}{parameter} {label}]"
 }
 
@@ -216,7 +216,8 @@ fn inherited(sketch: Sketch, heir: Item) -> List<Text> {
   for ancestor in precedence(sketch, heir)[1..] {
     for at, function in unmarked(given_by(sketch, heir, ancestor)) {
       if at == 0 {
-        lines.push("Inherited from [{file_of(ancestor)} {ancestor.join(".")}]")
+        giver = find(sketch, ancestor) else panic("an ancestor is declared")
+        lines.push("Inherited from {full_link(sketch, giver)}")
       }
 
       lines.push(signature(sketch, function, link_to(sketch, function, function.name())))
@@ -231,9 +232,13 @@ fn full_links(sketch: Sketch, items: [Item]) -> Text {
   items.map(item => full_link(sketch, item)).join(", ")
 }
 
+fn published(sketch: Sketch) -> List<Item> {
+  sketch.items.filter(item => not is_internal(sketch, item.path))
+}
+
 fn subtypes(sketch: Sketch, parent: Item) -> List<Text> {
   children =
-    sketch.items.filter(item => item.path != parent.path and is_parent(sketch, parent, item))
+    published(sketch).filter(item => item.path != parent.path and is_parent(sketch, parent, item))
   if children.is_empty() { [] } else { ["Subtypes", full_links(sketch, children)] }
 }
 
@@ -280,7 +285,7 @@ pub fn page(sketch: Sketch, path: [Text]) -> List<Text> {
   }
 
   for (form, heading) in [(Form.module, "Modules"), (:type, "Types"), (:function, "Functions")] {
-    for at, item in unmarked(sketch.items).filter(item => item.is_in(path) and item.form == form) {
+    for at, item in published(sketch).filter(item => item.is_in(path) and item.form == form) {
       if at == 0 { lines.push(heading) }
       if form == :function {
         lines += section(sketch, item)
@@ -298,9 +303,9 @@ pub fn page(sketch: Sketch, path: [Text]) -> List<Text> {
   lines
 }
 
-// Returns the top level and each module and type.
+// Returns the top level and each module and type that has a page.
 pub fn scopes(sketch: Sketch) -> List<List<Text>> {
-  [List<Text>()] + sketch.items.filter(item => item.form != :function).map(item => item.path)
+  [List<Text>()] + published(sketch).filter(item => item.form != :function).map(item => item.path)
 }
 
 fn tag_of(subject: Subject) -> Text? {

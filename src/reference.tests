@@ -232,3 +232,30 @@ test "a damaged source is refused or has sound pages" (position: u16, new_byte: 
 
   expect_no_dead_links(library)
 }
+
+// This goes by the pages themselves, and not by the model's.
+test "nothing that's marked has a page or an entry, and no note is shown" (
+  seed: u64,
+  scale: Scale,
+) {
+  sketch = if each(true, false) {
+    sketches.family(seed, scale)
+  } else {
+    sketches.generate(seed, scale)
+  }
+
+  library = of(sketch.sources()).library
+  site = Site(library)
+  var shown = List<Text>()
+  for id, file in site.files {
+    html = pages.page(site, id).into_text()
+    expect not html.contains("Private")
+    scope: Text = if id == library.top() { "" } else { file.trim_suffix("html") }
+    shown.push(scope)
+    shown.append(between(html, "<section id=\"", "\"").map(name => "{scope}{name}."))
+  }
+
+  for item in sketch.items.filter(item => item.is_marked) {
+    expect shown.filter(name => name.starts_with("{item.full_name()}.")) == []
+  }
+}

@@ -6,9 +6,11 @@ import ./prose { Link, Paragraph }
 
 pub type Site {
   pub readonly library: read Library,
-  // The top level, each module and each type has a page. A function is on its scope's page.
+  // The top level has a page, and so does each module and type that isn't internal. A function is
+  // on its scope's page.
   pub readonly files: Map<Id, Text>,
-  // For each type that has any, the others that list it as a parent, in declaration order.
+  // For each type that has any, the others that list it as a parent and aren't internal, in
+  // declaration order.
   pub readonly subtypes: Map<Id, Set<Id>>,
   // Where each author's links lead. Inherited text is on many pages, and is only looked up once.
   targets: Map<Id, Map<Text, Target?>>,
@@ -28,6 +30,7 @@ fn targets_in(library: Library) -> Map<Id, Map<Text, Target?>> {
 fn subtypes_in(library: Library) -> Map<Id, Set<Id>> {
   var subtypes = Map<Id, Set<Id>>()
   for id: Id, declaration in library.declarations {
+    if declaration.parents.is_empty() or library.is_internal(id) { continue }
     for parent in declaration.parents {
       if parent != id { subtypes.get_or_insert(parent, Set()).add(id) }
     }
@@ -42,7 +45,7 @@ const longest_stem = 200
 pub fn Site.new(library: Library) -> Site {
   var files = Map<Id, Text>(), uses = Map<Text, Int>()
   for id: Id, declaration in library.declarations {
-    if declaration.kind is :function(_) { continue }
+    if declaration.kind is :function(_) or library.is_internal(id) { continue }
     whole: Text = if id == library.top() { "index" } else { library.full_name(id) }
     stem = whole.first_bytes(longest_stem)
 
@@ -57,16 +60,23 @@ pub fn Site.new(library: Library) -> Site {
 
 pub fn parameter_anchor(function: Str, parameter: Str) -> Text { "{function}.{parameter}" }
 
-// An internal function has no entry, so a link to it is just its label.
+// Returns the file that has a declaration's page or entry, or none if it's internal.
+fn Site.file_of(self, id: Id) -> Str? {
+  declaration = @library.declarations[id]
+  if declaration.is_marked { return none }
+  @files.get(if declaration.kind is :function(_) { @library.owner(id) } else { id })
+}
+
+// A link to something internal would be dead, so these two give just its label.
 fn Site.link_into_page(self, function: Id, anchor: Str, label: Html) -> Html {
-  if @library.declarations[function].is_marked { return label }
-  scope = @library.declarations[function].scope else panic("a function is in a scope")
-  file = @files.get(scope) else panic("every scope has a page")
+  file = @file_of(function) else return label
   "<a href=\"./{file}#{anchor}\">{label}</a>"
 }
 
 pub fn Site.link_to(self, id: Id, label: Html) -> Html {
-  file = @files.get(id) else return @link_into_page(id, @library.declarations[id].name, label)
+  declaration = @library.declarations[id]
+  if declaration.kind is :function(_) { return @link_into_page(id, declaration.name, label) }
+  file = @file_of(id) else return label
   "<a href=\"./{file}\">{label}</a>"
 }
 

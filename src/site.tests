@@ -57,3 +57,21 @@ test "a comment can't add markup" {
   expect description("/// <i>& `<b>` \{@link f <u>} \{@link <s>}\nfn f()", "f")
     == `&lt;i&gt;&amp; <code>&lt;b&gt;</code> <a href="./index.html#f">&lt;u&gt;</a> <code>&lt;s&gt;</code>`
 }
+
+test "something internal has no page, and takes no page's name" {
+  expect files("/// @internal\ntype Url  type URL\n/// @internal\nmodule index \{ type T }")
+    == ["index.html", "URL.html"]
+}
+
+test "a link to something internal is only text, even if an outer one has its name" {
+  source = `
+    type T { fn g() }
+    module m {
+      /// @internal
+      type T { fn g() }
+      /// {@link T} {@link T.g it}
+      fn f()
+    }
+    `
+  expect description(source, "m.f") == "<code>T</code> it"
+}
