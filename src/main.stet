@@ -110,6 +110,10 @@ fn print_members(name: Str, sources: Sources) {
   library = load(sources).library
   id = names.resolve_type(library, library.top(), name)
     else fail Stop { outcome: :bad_input, message: "refdoc: {name} isn't a type" }
+  if library.is_internal(id) {
+    fail Stop { outcome: :bad_input, message: "refdoc: {name} is internal" }
+  }
+
   for _, functions in offers.listed(library, id) {
     Console.print("{library.full_name(functions[0])}{library.signature(functions[0]).text()}")
   }

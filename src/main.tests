@@ -484,8 +484,13 @@ test "members prints what the model says" (seed: u64, scale: Scale, is_family: B
   with_tool(() => {
     for file, source in sketch.sources() { write_file("./{source_name(file)}", source) }
     for item in sketch.items.filter(item => item.form == :type) {
-      expect run_command("members {item.full_name()} {files}")
-        == CommandResult { stdout: model.interface(sketch, item) }
+      expected = if model.is_internal(sketch, item.path) {
+        CommandResult { exit_code: 2, stderr: "refdoc: {item.full_name()} is internal\n" }
+      } else {
+        CommandResult { stdout: model.interface(sketch, item) }
+      }
+
+      expect run_command("members {item.full_name()} {files}") == expected
     }
   })
 }
@@ -564,11 +569,12 @@ test "members and the page agree" (seed: u64, scale: Scale) with scenarios {
   with_tool(() => {
     write_file("a.api", source)
     expect run_command("build a.api -o docs").exit_code == 0
-    types =
-      sketch.items.filter(item => item.form == :type and not model.is_internal(sketch, item.path))
-    for name in types.map(item => item.full_name()) + ["Typed"] {
-      expect read_file("docs/{name}.html") is some(html)
-        and listed_on(html, name) == members_of(name, source).stdout
+    for name in sketch.items.filter(item => item.form == :type).map(item => item.full_name())
+        + ["Typed"] {
+      expect members_of(name, source) == match read_file("docs/{name}.html") {
+        some(html) => CommandResult { stdout: listed_on(html, name) }
+        none => CommandResult { exit_code: 2, stderr: "refdoc: {name} is internal\n" }
+      }
     }
   })
 }
@@ -860,5 +866,19 @@ test "build removes no page of a type that has since been marked" with scenarios
   with_tool(() => {
     before = page_after("type T", [], "T")
     expect page_after("/// @internal\ntype T", [], "T") == before
+  })
+}
+
+test "members refuses an internal type, by the name that it was given" with scenarios {
+  with_tool(() => {
+    write_pool()
+    for name in ["io.pool.Slab", ".io.pool.Slab"] {
+      expect run_command("members {name} a.api b.api")
+        == CommandResult { exit_code: 2, stderr: "refdoc: {name} is internal\n" }
+    }
+
+    expect run_command("members io.pool a.api b.api").stderr == "refdoc: io.pool isn't a type\n"
+    expect members_of("T", "/// @internal\ntype T \{ fn f() }")
+      == CommandResult { exit_code: 2, stderr: "refdoc: T is internal\n" }
   })
 }
