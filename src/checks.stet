@@ -158,6 +158,13 @@ fn doubtful_text(library: Library, entry: Entry, position: Int, function: Str) -
   :doubtful_text(row.name, function, written_for, library.full_name(author))
 }
 
+spec fn is_gap(problem: Problem) -> Bool {
+  problem is :undocumented(_)
+    | :missing_description(_)
+    | :missing_parameter(_, _)
+    | :missing_result(_)
+}
+
 fn warnings_about(library: Library, id: Id) -> List<Warning> {
   spec declared = library.declarations[id]
   spec full_name = library.full_name(id)
@@ -172,10 +179,15 @@ fn warnings_about(library: Library, id: Id) -> List<Warning> {
   }
 
   // A gap is reported at the function, whether or not it has a comment, unless that's internal.
-  claim if declared.kind is :function(signature) and not library.is_internal(id) {
+  claim if declared.kind is :function(signature) and not library.is_under_mark(id) {
     every problem in gaps(entries.of(library, id), signature, full_name) {
       result.has(Warning { place: declared.place, problem })
     }
+  }
+
+  // Nothing internal is asked for documentation.
+  claim if library.is_under_mark(id) {
+    every each in result { not is_gap(each.problem) }
   }
 
   // Doubtful text is reported there too, for each parameter, even if the function is internal.
@@ -201,12 +213,22 @@ fn warnings_about(library: Library, id: Id) -> List<Warning> {
 
   if declaration.kind is :function(signature) {
     entry = entries.of(library, id)
-    missing = gaps(entry, signature, name)
-    if not missing.is_empty() and not library.is_internal(id) {
+    if not library.is_internal(id) {
+      missing = gaps(entry, signature, name)
       found.append(missing.map(problem => Warning { place: declaration.place, problem }))
     }
 
     for at in 0..entry.parameters.size {
+      invariant every earlier in 0..at {
+        if doubtful_text(library, entry, earlier, name) is some(problem) {
+          found.has(Warning { place: declaration.place, problem })
+        }
+      }
+
+      invariant if library.is_under_mark(id) {
+        every each in found { not is_gap(each.problem) }
+      }
+
       if doubtful_text(library, entry, at, name) is some(problem) {
         found.push(Warning { place: declaration.place, problem })
       }

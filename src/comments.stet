@@ -43,6 +43,7 @@ fn Comment.add_tag(edit self, text: Str, place: Place, edit warnings: List<Warni
   claim every name, tag in @parameters { tag.place == place or (old @parameters).get(name) == tag }
   claim if @returns is some(tag) { tag.place == place or old @returns == tag }
   claim every link in @see_also { link.place == place or (old @see_also).has(link) }
+  claim if @mark is some(marked) { marked == place or old @mark == marked }
   claim @examples == old @examples
 
   (tag, rest) = prose.first_word(text)
@@ -108,11 +109,12 @@ spec fn is_tag_line(place: Place, lines: [CommentLine], line_roles: [Role]) -> B
   any at, line in lines { line.place == place and line_roles.get(at) == :tag }
 }
 
-// Whether each @param, @returns and @see in a comment starts on a line that's classed as a tag.
+// Whether each tag in a comment starts on a line that's classed as a tag.
 spec fn has_only_real_tags(comment: Comment, lines: [CommentLine], line_roles: [Role]) -> Bool {
   (every _, tag in comment.parameters { is_tag_line(tag.place, lines, line_roles) })
     and (if comment.returns is some(tag) { is_tag_line(tag.place, lines, line_roles) })
     and (every link in comment.see_also { is_tag_line(link.place, lines, line_roles) })
+    and (if comment.mark is some(place) { is_tag_line(place, lines, line_roles) })
 }
 
 // Whether an example holds just the lines that are classed as inside the fence at `start`.

@@ -162,8 +162,25 @@ pub fn Library.outward(self, from: Id) -> List<Id> {
 }
 
 // Whether a declaration is marked, or is inside something that is. A type's parents don't count.
+pub spec fn Library.is_under_mark(self, id: Id) -> Bool {
+  decreases Int(id)
+
+  declaration = @declarations.get(Int(id)) else return false
+  declaration.is_marked
+    or (declaration.scope is some(outer) and Int(outer) < Int(id) and @is_under_mark(outer))
+}
+
 pub fn Library.is_internal(self, id: Id) -> Bool {
-  @outward(id).any(each => @declarations[each].is_marked)
+  claim result == @is_under_mark(id)
+
+  var current = id
+  while not @declarations[current].is_marked {
+    invariant @is_under_mark(current) == @is_under_mark(id)
+
+    current = @declarations[current].scope else return false
+  }
+
+  true
 }
 
 spec fn Library.parents_of(self, id: Id) -> [Id] {

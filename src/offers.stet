@@ -65,6 +65,22 @@ pub fn of(library: Library, scope: Id) -> Map<Text, List<Id>> {
 // Returns the names of `of` that the reference shows. A marked member takes its name with it, since
 // the scope doesn't have the functions that it overrides or hides.
 pub fn listed(library: Library, scope: Id) -> Map<Text, List<Id>> {
+  // A name is there just when a link to it leads to something unmarked, and it's as `of` has it.
+  claim every name: Text {
+    result.get(name)
+      == if names.member(library, scope, name) is some(id)
+          and not library.declarations[id].is_marked {
+            of(library, scope).get(name)
+          } else {
+            none
+          }
+  }
+
+  // Nothing that's marked is listed.
+  claim every _, ids in result {
+    ids.first() is some(first) and not library.declarations[first].is_marked
+  }
+
   var offered = of(library, scope)
   offered.retain((_, ids) => not library.declarations[ids[0]].is_marked)
   offered

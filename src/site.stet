@@ -43,6 +43,11 @@ fn subtypes_in(library: Library) -> Map<Id, Set<Id>> {
 const longest_stem = 200
 
 pub fn Site.new(library: Library) -> Site {
+  // Nothing internal has a page, and every other module and type has one.
+  claim every id: Id, declaration in library.declarations {
+    result.files.has(id) == (declaration.kind is not :function(_) and not library.is_under_mark(id))
+  }
+
   var files = Map<Id, Text>(), uses = Map<Text, Int>()
   for id: Id, declaration in library.declarations {
     if declaration.kind is :function(_) or library.is_internal(id) { continue }
