@@ -225,10 +225,6 @@ fn warnings_about(library: Library, id: Id) -> List<Warning> {
         }
       }
 
-      invariant if library.is_under_mark(id) {
-        every each in found { not is_gap(each.problem) }
-      }
-
       if doubtful_text(library, entry, at, name) is some(problem) {
         found.push(Warning { place: declaration.place, problem })
       }

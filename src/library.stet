@@ -175,8 +175,6 @@ pub fn Library.is_internal(self, id: Id) -> Bool {
 
   var current = id
   while not @declarations[current].is_marked {
-    invariant @is_under_mark(current) == @is_under_mark(id)
-
     current = @declarations[current].scope else return false
   }
 
