@@ -102,3 +102,19 @@ awk 'BEGIN {
 }' > growing.api
 expect_build growing 1001 0
 [ "$(grep -c '^<h2>Inherited from' growing/T999.html)" = 999 ]
+
+# A later comment marks a module with 100,000 undocumented functions, and each of its types has a
+# public subtype.
+awk 'BEGIN {
+  print "/// Helpers.\nmodule pool {"
+  for (t = 0; t < 2000; t++) {
+    print "type T" t " {"
+    for (f = 0; f < 50; f++) print (f % 2 ? "/// @internal\n" : "") "fn f" f "(a: T0)"
+    print "}"
+  }
+  print "}\n/// @internal\nmodule pool"
+  for (t = 0; t < 2000; t++) print "type U" t " : pool.T" t
+}' > marked.api
+expect_build marked 2001 1
+[ "$(grep -c '^<dt>' marked/U1999.html)" = 25 ]
+[ "$("$PROGRAM" members U1999 marked.api | wc -l | tr -d ' ')" = 25 ]
