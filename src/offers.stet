@@ -31,7 +31,7 @@ pub fn of(library: Library, scope: Id) -> Map<Text, List<Id>> {
     ids.first() is some(listed) and library.declarations[listed].name == name
   }
 
-  // The one that's listed is the one that a link to that member leads to.
+  // The first of a name is the one that a link to that member leads to.
   claim every name: Text {
     result.get(name)?.first() == names.member(library, scope, name)
   } by {
