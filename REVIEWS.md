@@ -69,3 +69,56 @@ Each of these was seen. README.md or NOTES.md allows it, or nearly does, but it 
   three random parents each and 418,000 warnings: 11 seconds to check, and 16 to build.
 
 The pages were read as HTML, and not seen in a browser.
+
+## 2027-01-07, at 5163d39
+
+A second look at the same code, where the review above didn't go. No new bug found. The one above is
+still open.
+
+### For the owner to decide
+
+Each of these was seen, and gets no warning. The rules allow it, but it could hurt a user.
+
+1. **An example is parted from the sentence that introduces it.** Write `Never do this:`, an example
+   with `remove(root)`, `Do this instead:` and an example with `remove(tmp)`. The page has the two
+   sentences together, and both examples further down, so the first code after "Do this instead:" is
+   `remove(root)`. An override shows both sentences and no example. A caption stays with its example,
+   but neither README.md nor NOTES.md says that examples are moved.
+2. **Heeding a warning can leave a parameter with another's text.** Below `Disk.copy(from, to)`,
+   `Cloud.copy(to, log)` gets a warning for `to` alone. Give `to` its own `@param`, and `check` passes,
+   while `log` is described as "the file that is overwritten (from `to` in Disk.copy)". That counts as
+   a rename, though `to` is still there. It's just the rule that 9d6713b asked for.
+3. **Text that only mentions `@internal` can take something out of the reference.** If a module's
+   comment wraps as `/// Anything that is tagged` and `/// @internal is left out.`, the module and all
+   that's in it get no page. A function vanishes likewise if `@internal` begins a line in code that's
+   only indented, or is between `~~~` lines. It also does inside a real example, between two indented
+   lines of three backticks, as in a quoted string: a fence closes an example however far it's indented.
+4. **A parameter's second paragraph displaces the inherited description.** `A.rm` says "Deletes the
+   file for good." An override has only `/// @param force skip checks.`, `///` and `/// Defaults to
+   false.` Its whole description is then "Defaults to false." Javadoc's `{@inheritDoc}` also displaces
+   it, and is shown as it's written.
+5. **An unusual space hides a mark.** With an ideographic space (U+3000) between `///` and `@internal`,
+   or a space and then a no-break one, the function is published, and the tag is in its description.
+6. **`members` gives a short list if a source is forgotten.** With `File : Reader`, and Reader's file
+   left off the command line, it prints only File's own functions and exits with 0. To someone who's
+   comparing releases, Reader's functions look removed.
+
+### What else was tried, and held
+
+- 5,000 random families of types, 4,487 of them with a cycle, against a separate model: inherited
+  descriptions, parameter texts and results, "Overrides", `members`, and the warnings for gaps, cycles
+  and another parameter's text. The model left out clashes.
+- 20,000 sources of jumbled tags, fences, links and odd characters, some cut short or with a byte
+  changed. None crashed, those that were refused wrote nothing, and no page had unbalanced HTML, a
+  repeated anchor or a dead link.
+- Rule 15: the 10,000 of those that had no mark gave the same pages, messages and exit codes as the
+  program from before `@internal` (05e1c8a), apart from the list of tags.
+- Six builds into one folder at once, 40 sent a signal to stop, and one that met a limit on file size.
+  Every page was whole, and a full build cleared away the temporary files.
+- Each way to spell `--out`, paths with `..`, `/./`, links or bytes that aren't UTF-8, a type named
+  `help`, and standard error closed or full.
+- Nineteen large shapes, such as 200,000 links in a line, 10,000 parameters, a module opened 100,000
+  times, and 5,000 marked functions with 10,000 subtypes. The slowest had 40,000 links into a type
+  with 2,000 parents: 5 seconds to check, and 9 to build.
+
+The pages still haven't been seen in a browser, since there was none to use.
