@@ -882,3 +882,47 @@ test "members refuses an internal type, by the name that it was given" with scen
       == CommandResult { exit_code: 2, stderr: "refdoc: T is internal\n" }
   })
 }
+
+const disk_type = `
+  type Disk {
+    /// Overwrites {@link to} with {@link from}.
+    /// @param from the file to read
+    /// @param to the file that is lost
+    fn copy(from, to)
+  }
+
+  `
+
+test "an inherited link follows a parameter that was renamed, and not one that moved"
+    with scenarios {
+  source = disk_type + `
+    type Cloud : Disk {
+      /// @param to the file that is lost
+      /// @param from the file to read
+      fn copy(to, from)
+    }
+    type Sub : Cloud
+    type Tape : Disk { fn copy(source, target) }
+    type List {
+      /// Adds {@link item} to the list.
+      /// @param item what to add
+      fn add(item)
+    }
+    type Deque : List {
+      /// @param index where it goes
+      /// @param item what to add
+      fn add(index, item)
+    }
+    `
+  from_disk = "(from [Disk.html#copy Disk.copy])"
+  as_written = "Overwrites [Disk.html#copy.to to] with [Disk.html#copy.from from]. {from_disk}"
+  with_tool(() => {
+    expect outline(page_after(source, [], "Cloud")).has(as_written)
+    expect outline(page_after(source, [], "Sub")).has(as_written)
+    expect outline(page_after(source, [], "Tape")).has(
+      "Overwrites [Tape.html#copy.target target] with [Tape.html#copy.source source]. {from_disk}"
+    )
+    expect outline(page_after(source, [], "Deque"))
+      .has("Adds [List.html#add.item item] to the list. (from [List.html#add List.add])")
+  })
+}
