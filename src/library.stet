@@ -27,6 +27,15 @@ pub fn Signature.position_of(self, name: Str) -> Int? {
   @parameters.find_where(parameter => parameter.name == name)
 }
 
+// Whether a parameter only got a new name. The lists are equally long, and neither of the two names
+// in its position is in the other list.
+pub spec fn is_renamed(before: [Parameter], after: [Parameter], position: Int) -> Bool {
+  before.size == after.size
+    and 0 <= position < before.size
+    and (every each in after { each.name != before[position].name })
+    and (every each in before { each.name != after[position].name })
+}
+
 // Returns false if the name is taken.
 pub fn Signature.add(edit self, take parameter: Parameter) -> Bool {
   claim result == not (old @parameters).any(other => other.name == (old parameter).name)

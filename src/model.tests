@@ -158,12 +158,22 @@ fn link_to(sketch: Sketch, item: Item, label: Str, parameter: Str = "") -> Text 
 
 fn full_link(sketch: Sketch, item: Item) -> Text { link_to(sketch, item, item.full_name()) }
 
+// Whether the parameter of `author` in this position has the same name in `heir`, or was renamed.
+fn is_kept(author: Item, heir: Item, at: Int) -> Bool {
+  new_name = heir.parameters.get(at) else return false
+  old_name = author.parameters[at]
+  is_renamed = author.parameters.size == heir.parameters.size
+    and not heir.parameters.has(old_name)
+    and not author.parameters.has(new_name)
+  new_name == old_name or is_renamed
+}
+
 // A note from the comment of `author`, as it's shown for `subject`.
 fn shown(sketch: Sketch, note: Note, author: Item, subject: Item) -> Text {
   link: Text = match meaning(sketch, author, note.link) {
     some(:item(item)) => link_to(sketch, item, note.link.trim_prefix("."))
     some(:parameter(at)) => {
-      owner = if at < subject.parameters.size { subject } else { author }
+      owner = if is_kept(author, subject, at) { subject } else { author }
       link_to(sketch, owner, owner.parameters[at], parameter: owner.parameters[at])
     }
     none => note.link

@@ -259,3 +259,32 @@ test "nothing that's marked has a page or an entry, and no note is shown" (
     expect shown.filter(name => name.starts_with("{item.full_name()}.")) == []
   }
 }
+
+// Returns the names that the links show, for each inherited text on a page that begins with "Uses".
+fn names_in_links(library: Library, scope: Str) -> List<List<Text>> {
+  html = pages.page(Site(library), id_of(library, scope)).into_text()
+  between(html, "Uses", "<small>").map(text => between(text, "<code>", "</code>"))
+}
+
+// This goes by the pages themselves, and not by the model's.
+test "inherited text never mixes its parameters up" (before: List<Name>, after: List<Name>) {
+  written = distinct(before).map(name => "{name}")
+  own = distinct(after).map(name => "{name}")
+  text = "Uses {written.map(name => "\{@link {name}}").join(" ")}"
+  tags = written.map(name => "/// @param {name} {text}\n").join("")
+  library = of([
+    "type A \{\n/// {text}\n{tags}/// @returns {text}\nfn f({written.join(", ")}) -> A }",
+    "type B : A \{ fn f({own.join(", ")}) -> A }  type C : B",
+  ]).library
+  texts = names_in_links(library, "B") + names_in_links(library, "C")
+  expect texts.size == 3 + min(written.size, own.size)
+  for shown in texts {
+    expect shown.size == written.size
+    for at, name in shown {
+      // A name only gives way to a new one, and only if the function no longer has it.
+      if name != written[at] {
+        expect not written.has(name) and not own.has(written[at]) and own.size == written.size
+      }
+    }
+  }
+}

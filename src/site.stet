@@ -1,6 +1,6 @@
 // Gives each declaration an address, and turns comments' text and links into HTML.
 import markup
-import ./library { Id, Library, TypePart }
+import ./library { Id, Library, TypePart, is_renamed }
 import ./names { Target }
 import ./prose { Link, Paragraph }
 
@@ -94,17 +94,36 @@ fn label_or_name(link: Link, name: Str) -> Html {
   if link.label.is_empty() { "<code>{name}</code>" } else { "{link.label}" }
 }
 
+// Returns the function and the name that a link to a parameter of `author` leads to, in the entry
+// for `subject`.
+fn linked_parameter(library: Library, author: Id, subject: Id, position: Int) -> (Id, Str) {
+  require 0 <= position < library.signature(author).parameters.size
+  spec written = library.signature(author).parameters
+  spec own = library.signature(subject).parameters
+
+  // The link follows a parameter that was kept or renamed, and otherwise stays as it was written.
+  claim if own.get(position)?.name == written[position].name or is_renamed(written, own, position) {
+    result.0 == subject and result.1 == own[position].name
+  } else {
+    result.0 == author and result.1 == written[position].name
+  }
+
+  // It never shows a name that meant another parameter to the author.
+  claim every at, parameter in written {
+    if parameter.name == result.1 { at == position }
+  }
+
+  function = if position < library.signature(subject).parameters.size { subject } else { author }
+  (function, library.signature(function).parameters[position].name)
+}
+
 // Shows a link from the comment of `author` as a part of the entry for `subject`. Those differ if
-// the text is inherited, and then a parameter is the subject's in the same position, if it has one.
+// the text is inherited.
 pub fn Site.link(self, link: Link, author: Id, subject: Id) -> Html {
   match @targets[author][link.name] {
     some(:declaration(id)) => @link_to(id, label_or_name(link, link.name.trim_prefix(".")))
     some(:parameter(position)) => {
-      (function, name) = match @parameter_name(subject, position) {
-        some(renamed) => (subject, renamed)
-        none => (author, link.name[..])
-      }
-
+      (function, name) = linked_parameter(@library, author, subject, position)
       anchor = parameter_anchor(@library.declarations[function].name, name)
       @link_into_page(function, anchor, label_or_name(link, name))
     }
