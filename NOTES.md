@@ -31,6 +31,8 @@
 14. Nothing that I mark `@internal` gets a page or an entry.
 15. The tag changes no page and no warning of a library that doesn't use it. The warning for an
     unknown tag only names it among the others.
+16. An inherited link to a parameter shows another name only if that parameter was renamed, as
+    README.md defines it.
 
 ## Other rules
 - Names are ASCII letters, digits and underscores. No word is reserved, so `type` can be a parameter.

@@ -36,6 +36,16 @@ pub spec fn is_renamed(before: [Parameter], after: [Parameter], position: Int) -
     and (every each in before { each.name != after[position].name })
 }
 
+// Whether this has the parameter that `before` has in this position, under its name or renamed.
+pub fn Signature.keeps(self, before: Signature, position: Int) -> Bool {
+  new_name = @parameters.get(position)?.name else return false
+  old_name = before.parameters[position].name
+  new_name == old_name
+    or (@parameters.size == before.parameters.size
+      and @position_of(old_name) is none
+      and before.position_of(new_name) is none)
+}
+
 // Returns false if the name is taken.
 pub fn Signature.add(edit self, take parameter: Parameter) -> Bool {
   claim result == not (old @parameters).any(other => other.name == (old parameter).name)

@@ -113,7 +113,8 @@ fn linked_parameter(library: Library, author: Id, subject: Id, position: Int) ->
     if parameter.name == result.1 { at == position }
   }
 
-  function = if position < library.signature(subject).parameters.size { subject } else { author }
+  is_kept = library.signature(subject).keeps(library.signature(author), position)
+  function = if is_kept { subject } else { author }
   (function, library.signature(function).parameters[position].name)
 }
 

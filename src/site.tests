@@ -49,7 +49,7 @@ test "an inherited link means what it meant to its author" {
     `
   expect description(source, "new.Child.f")
     == `<a href="./old.html#help"><code>help</code></a> `
-      + `<a href="./new.Child.html#f.b"><code>b</code></a> `
+      + `<a href="./old.Base.html#f.a"><code>a</code></a> `
       + `<a href="./old.Base.html#f.b"><code>b</code></a>`
 }
 
