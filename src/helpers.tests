@@ -15,7 +15,8 @@ pub fn id_of(library: Library, name: Str) -> Id {
   panic("the test's source doesn't declare that name")
 }
 
-// Returns a line for each heading, paragraph and term in a page's body. A link is [ADDRESS label].
+// Returns a line for each heading, paragraph, example and term in a page's body. A link is
+// [ADDRESS label].
 pub fn outline(html: Str) -> List<Text> {
   (_, some(body)) = html.cut_text("<body>") else panic("the page has no body")
   var text = ""
@@ -26,7 +27,10 @@ pub fn outline(html: Str) -> List<Text> {
     }
 
     if tag == "/a" { text.add("]") }
-    if tag is "/p" | "/dt" | "/dd" | "/nav" | "/h1" | "/h2" | "/h3" | "/h4" { text.add("\n") }
+    if tag is "/p" | "/pre" | "/dt" | "/dd" | "/nav" | "/h1" | "/h2" | "/h3" | "/h4" {
+      text.add("\n")
+    }
+
     text.add(after else "")
   }
 

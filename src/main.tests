@@ -926,3 +926,41 @@ test "an inherited link follows a parameter that was renamed, and not one that m
       .has("Adds [List.html#add.item item] to the list. (from [List.html#add List.add])")
   })
 }
+
+test "an example stays with the paragraph above it, and is inherited with it" with scenarios {
+  source = `
+    type A {
+      /// Never do this:
+      /// ```
+      /// remove(root)
+      /// ```
+      /// Do this instead:
+      ///
+      /// ```
+      /// remove(tmp)
+      /// ```
+      /// @param path what to remove
+      /// ```
+      /// remove(last)
+      /// ```
+      fn remove(path)
+    }
+    type B : A { fn remove(path) }
+    type C : A
+    type D : A {
+      /// Keeps a copy.
+      fn remove(path)
+    }
+    `
+  advice: List<Text> = ["Never do this:", "remove(root)", "Do this instead:", "remove(tmp)"]
+  from_a = "(from [A.html#remove A.remove])"
+  with_tool(() => {
+    expect outline(page_after(source, [], "A"))[4..13]
+      == advice + ["Parameters", "path", "what to remove", "Examples", "remove(last)"]
+    expect outline(page_after(source, [], "B"))[6..]
+      == advice + [from_a, "Parameters", "path", "what to remove {from_a}"]
+    expect outline(page_after(source, [], "C"))[5..] == ["Never do this:"]
+    expect outline(page_after(source, [], "D"))[6..]
+      == ["Keeps a copy.", "Parameters", "path", "what to remove {from_a}"]
+  })
+}
