@@ -186,19 +186,39 @@ fn shown_type(sketch: Sketch, user: Item, name: Str) -> Text {
   if named_type(sketch, user, name) is some(found) { link_to(sketch, found, name) } else { name }
 }
 
+// The examples that belong to a paragraph of the description.
+fn samples_of(author: Item, note: Note) -> List<Text> {
+  if note.subject != :description { return [] }
+  author.samples.filter(sample => sample.below == note).map(sample => sample.code)
+}
+
+fn in_full(sketch: Sketch, notes: [Note], author: Item, subject: Item) -> List<Text> {
+  notes.flat_map(note => [shown(sketch, note, author, subject)] + samples_of(author, note))
+}
+
 fn passage(sketch: Sketch, function: Item, part: Part) -> List<Text> {
   author = author_of(sketch, function, part) else return ["Not documented."]
-  var lines = own_notes(author, part).map(note => shown(sketch, note, author, function))
+  notes = own_notes(author, part)
+  var lines = in_full(sketch, notes, author, function)
   if author.path != function.path {
     var source = full_link(sketch, author)
     if part is :position(at) and author.parameters[at] != function.parameters[at] {
       source = "{author.parameters[at]} in {source}"
     }
 
-    lines[lines.size - 1].add(" (from {source})")
+    if samples_of(author, notes[notes.size - 1]).is_empty() {
+      lines[lines.size - 1].add(" (from {source})")
+    } else {
+      lines.push("(from {source})")
+    }
   }
 
   lines
+}
+
+fn other_samples(item: Item) -> List<Text> {
+  others = item.samples.filter(sample => sample.below?.subject != :description)
+  if others.is_empty() { [] } else { ["Examples"] + others.map(sample => sample.code) }
 }
 
 fn see_also(sketch: Sketch, item: Item) -> List<Text> {
@@ -268,11 +288,11 @@ fn section(sketch: Sketch, function: Item) -> List<Text> {
     lines += passage(sketch, function, :result)
   }
 
-  lines + see_also(sketch, function)
+  lines + other_samples(function) + see_also(sketch, function)
 }
 
 fn description(sketch: Sketch, scope: Item) -> List<Text> {
-  notes_on(scope, :description).map(note => shown(sketch, note, scope, scope))
+  in_full(sketch, notes_on(scope, :description), scope, scope)
 }
 
 fn introduction(sketch: Sketch, scope: Item) -> List<Text> {
@@ -283,10 +303,10 @@ fn introduction(sketch: Sketch, scope: Item) -> List<Text> {
 
   parents = scope.parents.map(name => shown_type(sketch, scope, name))
   if not parents.is_empty() { lines.push("Inherits from {parents.join(", ")}") }
-  lines + description(sketch, scope) + see_also(sketch, scope)
+  lines + description(sketch, scope) + other_samples(scope) + see_also(sketch, scope)
 }
 
-// Returns a line for each heading, paragraph and term on the page of a scope.
+// Returns a line for each heading, paragraph, example and term on the page of a scope.
 pub fn page(sketch: Sketch, path: [Text]) -> List<Text> {
   var lines: List<Text> = if find(sketch, path) is some(scope) {
     introduction(sketch, scope)

@@ -12,6 +12,10 @@ pub type Subject = description | parameter(Text) | returns | see
 // A paragraph or a tag. Its `words` are unlike any other note's, and are followed by a link.
 pub data Note { subject: Subject, words: Text, link: Text, spot: Spot, link_spot: Spot }
 
+// An example of one line, which is unlike any other. `below` is the nearest thing above it, apart
+// from blank lines and examples, if that's a note.
+pub data Sample { code: Text, below: Note? }
+
 pub type Form = module | type | function
 
 pub data Item {
@@ -21,6 +25,7 @@ pub data Item {
   parameters: List<Text> = [],
   result_type: Text? = none,
   notes: List<Note> = [],
+  samples: List<Sample> = [],
   is_marked: Bool = false,
   spot: Spot = Spot { file: 0, line: 0 },
 }
@@ -177,14 +182,27 @@ fn Sketch.maybe_mark(edit self, edit rng: Rng, at: Int) {
   @items[at].is_marked = true
 }
 
+fn Sketch.maybe_samples(edit self, edit rng: Rng, at: Int, below: Note?) {
+  while rng.chance(0.2) {
+    if rng.chance(0.5) { _ = @write("///") }
+    fence = @write("/// ```")
+    code = "@sample{fence.file}_{fence.line}"
+    for line in ["/// {code}", "/// ```"] { _ = @write(line) }
+    @items[at].samples.push(Sample { code, below })
+  }
+}
+
 // Tags may be missing, repeated or out of order, or be about something that isn't there.
 fn Sketch.write_comment(edit self, edit rng: Rng, at: Int) {
   @maybe_mark(edit rng, at)
+  @maybe_samples(edit rng, at, below: none)
   for _ in 0..rng.below(if @items[at].form == :function { 6 } else { 3 }) {
     parameter = Subject.parameter(pick(edit rng, @items[at].parameters + few_names))
     subject = pick(edit rng, [Subject.description, :returns, :see, parameter, parameter, parameter])
     note = @write_note(edit rng, subject)
     @items[at].notes.push(note)
+    @maybe_samples(edit rng, at, below: note)
+    line_count = @files[@files.size - 1].size
     _ = @slip(
       edit rng,
       "/// @parm a b",
@@ -192,6 +210,9 @@ fn Sketch.write_comment(edit self, edit rng: Rng, at: Int) {
     )
     _ = @slip(edit rng, "/// @param a", "@param a has no text")
     @maybe_mark(edit rng, at)
+
+    // A tag that's left off the page still comes between a paragraph and an example.
+    if @files[@files.size - 1].size > line_count { @maybe_samples(edit rng, at, below: none) }
   }
 }
 
@@ -234,7 +255,7 @@ fn Sketch.write_item(edit self, edit rng: Rng, at: Int) {
 
 fn Sketch.reopen(edit self, edit rng: Rng, path: [Text]) {
   at = @items.find_where(item => item.path == path) else panic("the module is declared")
-  if @items[at].is_marked or not @items[at].notes.is_empty() {
+  if @items[at].is_marked or @items[at].notes.size + @items[at].samples.size > 0 {
     message = "module {path.join(".")} already has a comment, and that one is used"
     if @slip(edit rng, "/// Again.", message) and rng.chance(4.0 * @mark_chance) {
       _ = @write_mark(edit rng)
