@@ -33,6 +33,8 @@
     unknown tag only names it among the others.
 16. An inherited link to a parameter shows another name only if that parameter was renamed, as
     README.md defines it.
+17. An example stays below the paragraph that introduces it, wherever that description is shown in
+    full.
 
 ## Other rules
 - Names are ASCII letters, digits and underscores. No word is reserved, so `type` can be a parameter.
@@ -43,6 +45,9 @@
 - Four slashes are a plain comment, except inside an example, where `///// a` shows as `// a`.
 - One no-break space directly after the three slashes counts as a space. Anywhere else, it's text.
 - An unclosed example stops at its comment's last line, so a plain comment below that is outside it.
+- Any tag parts an example from the paragraph above, even one that's left off the page.
+- If an inherited description ends with an example, its source is named after that example. The
+  example keeps its author's names, even for a parameter that was renamed.
 - Code in a sentence ends at the next run of just as many backticks. If its paragraph has none, the
   opening ones are shown as they are.
 - Backticks in a label are shown as they are.

@@ -1,11 +1,10 @@
 // Reads a documentation comment into its description, tags and examples.
 import ./problems { Place, Problem, Warning }
-import ./prose { Link, Paragraph }
+import ./prose { Example, Link, Paragraph }
 import ./roles { Role }
 import ./tokens { CommentLine }
 
 pub data Tag { text: Paragraph, place: Place }
-pub data Example { caption: Text, lines: List<Text> }
 
 // A tag that needs text and has none is left out, so whatever is here says something.
 pub data Comment {
@@ -14,6 +13,7 @@ pub data Comment {
   parameters: Map<Text, Tag> = Map(),
   returns: Tag? = none,
   see_also: List<Link> = [],
+  // Those that no paragraph of the description introduces.
   examples: List<Example> = [],
   // Where its @internal is. That tag's text isn't kept, so nothing can show or check it.
   mark: Place? = none,
@@ -44,7 +44,7 @@ fn Comment.add_tag(edit self, text: Str, place: Place, edit warnings: List<Warni
   claim if @returns is some(tag) { tag.place == place or old @returns == tag }
   claim every link in @see_also { link.place == place or (old @see_also).has(link) }
   claim if @mark is some(marked) { marked == place or old @mark == marked }
-  claim @examples == old @examples
+  claim @description == old @description and @examples == old @examples
 
   (tag, rest) = prose.first_word(text)
   match tag {
@@ -134,41 +134,92 @@ spec fn is_example_at(
     and (end == lines.size or line_roles[end] != :in_example)
 }
 
+fn starts_paragraph(line_roles: [Role], at: Int) -> Bool {
+  line_roles.get(at) == :text
+    and (at == 0 or line_roles.get(at - 1) is some(:blank | :closes_example))
+}
+
+// How many paragraphs of the description start above this line.
+spec fn paragraphs_above(line_roles: [Role], at: Int) -> Int {
+  decreases at
+
+  if at <= 0 { return 0 }
+  paragraphs_above(line_roles, at - 1) + Int(starts_paragraph(line_roles, at - 1))
+}
+
+// The paragraph that's nearest above this line, unless a tag is nearer.
+spec fn introducer(line_roles: [Role], at: Int) -> Int? {
+  decreases at
+
+  if at <= 0 or line_roles.get(at - 1) == :tag { return none }
+  if starts_paragraph(line_roles, at - 1) { return paragraphs_above(line_roles, at - 1) }
+  introducer(line_roles, at - 1)
+}
+
+// How many of the examples that open above this line have this introducer.
+spec fn fences_above(line_roles: [Role], at: Int, paragraph: Int?) -> Int {
+  decreases at
+
+  if at <= 0 { return 0 }
+  fences_above(line_roles, at - 1, paragraph)
+    + Int(line_roles.get(at - 1) == :opens_example and introducer(line_roles, at - 1) == paragraph)
+}
+
+// The examples that a comment keeps with this paragraph, or with none.
+spec fn examples_with(comment: Comment, paragraph: Int?) -> [Example] {
+  position = paragraph else return comment.examples
+  if comment.description.get(position) is some(found) { found.examples } else { [] }
+}
+
+// Whether a comment has just the examples that open above `end`, each with its introducer, in
+// order.
+spec fn has_examples_above(
+  comment: Comment,
+  lines: [CommentLine],
+  line_roles: [Role],
+  end: Int,
+) -> Bool {
+  comment.description.size == paragraphs_above(line_roles, end)
+    and (every paragraph: Int? {
+      examples_with(comment, paragraph).size == fences_above(line_roles, end, paragraph)
+    })
+    and every at in 0..end {
+      if line_roles.get(at) == :opens_example {
+        paragraph = introducer(line_roles, at)
+        examples_with(comment, paragraph).get(fences_above(line_roles, at, paragraph))
+            is some(example)
+          and is_example_at(example, lines, line_roles, at)
+      }
+    }
+}
+
 pub fn parse(lines: [CommentLine], edit warnings: List<Warning>) -> Comment {
   spec classed = roles.of(lines)
 
   // Only a line that's classed as a tag starts one, so no line of an example does.
   claim has_only_real_tags(result, lines, classed)
 
-  // Each opening fence gives one example, in order, which has its lines just as they were written.
-  claim result.examples.size == classed.count_of(:opens_example)
-  claim every at in 0..lines.size {
-    if classed[at] == :opens_example {
-      result.examples.get(classed[..at].count_of(:opens_example)) is some(example)
-        and is_example_at(example, lines, classed, at)
-    }
-  }
+  // Each opening fence gives one example, which has its lines just as they were written. It's kept
+  // with the paragraph that introduces it, if one does.
+  claim has_examples_above(result, lines, classed, lines.size)
 
   line_roles = roles.of(lines)
-  var comment = Comment {}
+  var comment = Comment {}, open_paragraph: Int? = none
   for at, line in lines {
     invariant has_only_real_tags(comment, lines, classed)
-    invariant comment.examples.size == classed[..at].count_of(:opens_example)
-    invariant every start in 0..at {
-      if classed[start] == :opens_example {
-        comment.examples.get(classed[..start].count_of(:opens_example)) is some(example)
-          and is_example_at(example, lines, classed, start)
-      }
-    }
+    invariant has_examples_above(comment, lines, classed, at)
+    invariant open_paragraph == introducer(classed, at)
 
     place = line.place
     match line_roles[at] {
-      :text if at == 0 or line_roles[at - 1] is :blank | :closes_example => {
+      :text if starts_paragraph(line_roles, at) => {
+        open_paragraph = comment.description.size
         text = joined(lines[at..end_of_run(line_roles, at, :text)])
         comment.description.push(prose.parse(text, place, edit warnings))
       }
       :tag => {
         prove is_tag_line(place, lines, classed)
+        open_paragraph = none
         text = joined(lines[at..end_of_run(line_roles, at + 1, :text)])
         if comment.add_tag(text, place, edit warnings) is some(problem) {
           warnings.push(Warning { place, problem })
@@ -177,10 +228,15 @@ pub fn parse(lines: [CommentLine], edit warnings: List<Warning>) -> Comment {
       :opens_example => {
         end = end_of_run(line_roles, at + 1, :in_example)
         if end == lines.size { warnings.push(Warning { place, problem: :unclosed_example }) }
-        comment.examples.push(Example {
+        example = Example {
           caption: line.text.trim().trim_start_chars("`").trim(),
           lines: lines[at + 1..end].map(inside => inside.text),
-        })
+        }
+
+        match open_paragraph {
+          some(position) => comment.description[position].examples.push(example)
+          none => comment.examples.push(example)
+        }
       }
       // These have no text, or were read with the line that they continue.
       :text | :blank | :in_example | :closes_example => {}

@@ -76,7 +76,7 @@ test "a link in the label of @see is reported, unless it's in code" {
 test "an unclosed example runs to the end of the comment" {
   (comment, warnings) = read("Text.\n```\n@param a b")
   expect comment.parameters.is_empty()
-  expect comment.examples == [Example { caption: "", lines: ["@param a b"] }]
+  expect comment.description[0].examples == [Example { caption: "", lines: ["@param a b"] }]
   expect warnings == ["2: this example has no closing line of backticks"]
 }
 

@@ -262,19 +262,21 @@ spec fn description_of(library: Library, author: Id) -> [Paragraph] {
 }
 
 // Returns the first paragraph of the description that a function without a comment would get, if it
-// overrode these.
+// overrode these. Its examples are left out.
 pub fn opening(library: Library, authors: [Id]) -> Passage? {
   claim match authors.first_where(author => not description_of(library, author).is_empty()) {
     some(first) => result is some(found)
       and found.author == first
-      and found.paragraphs == description_of(library, first)[..1]
+      and found.paragraphs is [only]
+      and only.spans == description_of(library, first)[0].spans
+      and only.examples.is_empty()
     none => result is none
   }
 
   for author in authors {
     if library.declarations[author].comment is some(comment)
         and comment.description.first() is some(first) {
-      return Passage { author, paragraphs: [first] }
+      return Passage { author, paragraphs: [Paragraph { spans: first.spans }] }
     }
   }
 

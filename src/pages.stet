@@ -1,9 +1,9 @@
 // Lays out the page of the top level, a module or a type.
 import markup
-import ./comments { Example }
 import ./entries { Passage }
 import ./library { Declaration, Id, Signature }
 import ./offers
+import ./prose { Example }
 import ./site { Site, parameter_anchor }
 
 const style: Html = embed "style.html"
@@ -39,7 +39,14 @@ fn passage(site: Site, text: Passage?, subject: Id, position: Int? = none) -> Ht
   for at, paragraph in found.paragraphs {
     is_last = at == found.paragraphs.size - 1
     note: Html = if is_last { origin(site, found.author, subject, position) } else { "" }
-    html.add("<p>{site.paragraph(paragraph, found.author, subject)}{note}</p>")
+    words = site.paragraph(paragraph, found.author, subject)
+    if paragraph.examples.is_empty() {
+      html.add("<p>{words}{note}</p>")
+    } else {
+      // The note is about the examples too, so it comes after them.
+      html.add("<p>{words}</p>\n{paragraph.examples.map(example)}")
+      if not note.text().is_empty() { html.add("<p>{note}</p>") }
+    }
   }
 
   html
@@ -184,7 +191,7 @@ fn introduction(site: Site, id: Id) -> Html {
 
   if declaration.comment is some(comment) {
     for paragraph in comment.description {
-      html.add("<p>{site.paragraph(paragraph, id, id)}</p>\n")
+      html.add("<p>{site.paragraph(paragraph, id, id)}</p>\n{paragraph.examples.map(example)}")
     }
   }
 

@@ -6,7 +6,13 @@ import ./problems { Place, Warning }
 pub data Link { name: Text, label: Text, place: Place }
 
 pub type Span = words(Text) | code(Text) | link(Link)
-pub data Paragraph { spans: List<Span> }
+pub data Example { caption: Text, lines: List<Text> }
+
+pub data Paragraph {
+  spans: List<Span>,
+  // Those that it introduces. Only a description's paragraphs have any.
+  examples: List<Example> = [],
+}
 
 pub fn Paragraph.links(self) -> List<Link> {
   @spans.filter_map(span => if span is :link(link) { link } else { none })
@@ -68,6 +74,8 @@ fn Paragraph.add_words(edit self, words: Str) {
 
 // Reads a paragraph that begins on the line `start`. Markup that isn't closed stays as words.
 pub fn parse(text: Str, start: Place, edit warnings: List<Warning>) -> Paragraph {
+  claim result.examples.is_empty()
+
   var paragraph = Paragraph { spans: [] }, input = scan.new(text), place = start
   while not input.is_at_end() {
     offset = input.offset()
