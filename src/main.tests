@@ -964,3 +964,23 @@ test "an example stays with the paragraph above it, and is inherited with it" wi
       == ["Keeps a copy.", "Parameters", "path", "what to remove {from_a}"]
   })
 }
+
+test "a parameter that takes the place of one that moved is reported" with scenarios {
+  cloud = `
+    type Cloud : Disk {
+      /// Uploads it.
+      /// @param to where it goes
+      fn copy(to, log)
+    }
+    `
+  with_tool(() => {
+    html = page_after(
+      disk_type + cloud,
+      [
+        "10: warning: Cloud.copy inherits the text for log from to in Disk.copy, whose parameters differ",
+      ],
+      "Cloud",
+    )
+    expect outline(html).last() == "the file that is lost (from to in [Disk.html#copy Disk.copy])"
+  })
+}
