@@ -2,7 +2,7 @@
 import ./clashes { Survey }
 import ./comments { Comment }
 import ./entries { Entry }
-import ./library { Id, Library, Signature }
+import ./library { Id, Library, Signature, is_renamed }
 import ./names
 import ./problems { Problem, Warning }
 
@@ -132,30 +132,35 @@ fn gaps(entry: Entry, signature: Signature, function: Str) -> List<Problem> {
 
 // Text is inherited by position. That suits a parameter that was only renamed, and is in doubt if
 // one was added, dropped or moved.
-fn doubtful_text(library: Library, entry: Entry, position: Int, function: Str) -> Problem? {
-  // Another's text is never trusted if it's from a list of another length, or one with this name.
-  claim if entry.parameters.get(position) is some(heir)
-      and heir.passage is some(passage)
+fn doubtful_text(
+  library: Library,
+  entry: Entry,
+  signature: Signature,
+  position: Int,
+  function: Str,
+) -> Problem? {
+  // Text that was written for another name is never trusted, unless the parameter was renamed.
+  claim if signature.parameters.get(position) is some(heir)
+      and entry.parameters.get(position)?.passage is some(passage)
       and library.declarations.get(Int(passage.author))?.kind is some(:function(source))
       and source.parameters.get(position) is some(other)
       and other.name != heir.name
-      and (source.parameters.size != entry.parameters.size
-        or source.parameters.any(each => each.name == heir.name)) {
-    result is some(:doubtful_text(name, _, other_name, _))
-      and name == heir.name
+      and not is_renamed(source.parameters, signature.parameters, position) {
+    result is some(:doubtful_text(heir_name, _, other_name, _))
+      and heir_name == heir.name
       and other_name == other.name
   }
 
-  row = entry.parameters[position]
-  author = (try row.passage).author
+  name = signature.parameters[position].name
+  author = (try entry.parameters[position].passage).author
   :function(theirs) = library.declarations[author].kind else panic("only a function has parameters")
   written_for = theirs.parameters[position].name
-  if written_for == row.name { return none }
-  if theirs.parameters.size == entry.parameters.size and theirs.position_of(row.name) is none {
+  if written_for == name { return none }
+  if theirs.parameters.size == signature.parameters.size and theirs.position_of(name) is none {
     return none
   }
 
-  :doubtful_text(row.name, function, written_for, library.full_name(author))
+  :doubtful_text(name, function, written_for, library.full_name(author))
 }
 
 spec fn is_gap(problem: Problem) -> Bool {
@@ -193,7 +198,8 @@ fn warnings_about(library: Library, id: Id) -> List<Warning> {
   // Doubtful text is reported there too, for each parameter, even if the function is internal.
   claim if declared.kind is :function(signature) {
     every at in 0..signature.parameters.size {
-      if doubtful_text(library, entries.of(library, id), at, full_name) is some(problem) {
+      if doubtful_text(library, entries.of(library, id), signature, at, full_name)
+          is some(problem) {
         result.has(Warning { place: declared.place, problem })
       }
     }
@@ -220,12 +226,12 @@ fn warnings_about(library: Library, id: Id) -> List<Warning> {
 
     for at in 0..entry.parameters.size {
       invariant every earlier in 0..at {
-        if doubtful_text(library, entry, earlier, name) is some(problem) {
+        if doubtful_text(library, entry, signature, earlier, name) is some(problem) {
           found.has(Warning { place: declaration.place, problem })
         }
       }
 
-      if doubtful_text(library, entry, at, name) is some(problem) {
+      if doubtful_text(library, entry, signature, at, name) is some(problem) {
         found.push(Warning { place: declaration.place, problem })
       }
     }

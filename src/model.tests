@@ -426,9 +426,7 @@ fn doubtful_texts(sketch: Sketch, function: Item) -> List<Text> {
   var messages = List<Text>()
   for at, name in function.parameters {
     author = author_of(sketch, function, :position(at)) else continue
-    others = author.parameters[..at] + author.parameters[at + 1..]
-    is_renamed = author.parameters.size == function.parameters.size and not others.has(name)
-    if author.parameters[at] == name or is_renamed { continue }
+    if is_kept(author, function, at) { continue }
     source = "{author.parameters[at]} in {author.full_name()}"
     messages.push(
       "{function.full_name()} inherits the text for {name} from {source}, whose parameters differ"
