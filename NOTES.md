@@ -21,8 +21,7 @@
 7. Nothing in a comment can become markup or a script on a page.
 8. A comment never describes a function below the one that I commented out. The one exception is a
    comment with an unclosed example, as README.md says.
-9. If a parameter inherits another's text from a list of another length, or one that has its name
-   elsewhere, I'm told the file and the line.
+9. If a parameter inherits another's text, and wasn't just renamed, I'm told the file and the line.
 10. Without a cycle, a type's words never beat those of its own descendant.
 11. A type's page lists every function that it has, own or inherited, exactly once, unless that
     function is marked `@internal`.

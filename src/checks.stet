@@ -151,16 +151,11 @@ fn doubtful_text(
       and other_name == other.name
   }
 
-  name = signature.parameters[position].name
   author = (try entry.parameters[position].passage).author
-  :function(theirs) = library.declarations[author].kind else panic("only a function has parameters")
-  written_for = theirs.parameters[position].name
-  if written_for == name { return none }
-  if theirs.parameters.size == signature.parameters.size and theirs.position_of(name) is none {
-    return none
-  }
-
-  :doubtful_text(name, function, written_for, library.full_name(author))
+  theirs = library.signature(author)
+  if signature.keeps(theirs, position) { return none }
+  name = signature.parameters[position].name
+  :doubtful_text(name, function, theirs.parameters[position].name, library.full_name(author))
 }
 
 spec fn is_gap(problem: Problem) -> Bool {
