@@ -984,3 +984,30 @@ test "a parameter that takes the place of one that moved is reported" with scena
     expect outline(html).last() == "the file that is lost (from to in [Disk.html#copy Disk.copy])"
   })
 }
+
+const misplaced_mark = "warning: @internal marks nothing unless it begins a line"
+
+test "an @internal that doesn't begin its line is reported, and still shown" with scenarios {
+  with_tool(() => {
+    html = page_after("/// Makes more room.\n/// Grows it. @internal\nfn grow()\n", [
+      "2: {misplaced_mark}",
+    ])
+    expect outline(html).last_items(2) == ["fn grow()", "Makes more room. Grows it. @internal"]
+    _ = page_after("/// Grows it.\n/// @param by how much\n///\u{3000}@internal\nfn grow(by)\n", [
+      "3: {misplaced_mark}",
+    ])
+  })
+}
+
+test "@internal isn't reported in code, a longer word, an example or a note" with scenarios {
+  source = """
+    /// Reads `@internal` and the @internals, for team@internal.example.
+    /// ```
+    /// mark(@internal)
+    /// ```
+    fn read()
+    /// @internal Stays @internal until 3.0.
+    fn grow()
+    """
+  with_tool(() => { _ = page_after(source, []) })
+}
