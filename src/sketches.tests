@@ -158,9 +158,14 @@ fn Sketch.write_note(edit self, edit rng: Rng, subject: Subject) -> Note {
   }
 
   above = @write("///")
-  words = "note{above.file}_{above.line}"
+  has_mark = rng.chance(0.05)
+  words = "note{above.file}_{above.line}{if has_mark { " @internal" } else { "" }}"
   is_wrapped = rng.chance(0.3)
   spot = @write("/// {opening}{words}{if is_wrapped { "" } else { " \{@link {link}}" }}")
+  if has_mark {
+    @slips.push(Complaint { spot, message: "@internal marks nothing unless it begins a line" })
+  }
+
   if is_wrapped and rng.chance(0.5) { _ = @write(ruled_line(edit rng)) }
   link_spot = if is_wrapped { @write("/// \{@link {link}}") } else { spot }
   Note { subject, words, link, spot, link_spot }
