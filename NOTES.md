@@ -28,8 +28,8 @@
 12. The function that it lists under a name is the one that a link to that member leads to.
 13. `members` and the page always agree.
 14. Nothing that I mark `@internal` gets a page or an entry.
-15. The tag changes no page and no warning of a library that doesn't use it. The warning for an
-    unknown tag only names it among the others.
+15. The tag changes no page and no warning of a library that doesn't use it, apart from the warning
+    for a misplaced `@internal`. The warning for an unknown tag only names it among the others.
 16. An inherited link to a parameter shows another name only if that parameter was renamed, as
     README.md defines it.
 17. An example stays below the paragraph that introduces it, wherever that description is shown in
@@ -52,7 +52,9 @@
 - Backticks in a label are shown as they are.
 - `@return` means `@returns`. Of repeated tags, or of several comments on a module, the first is used.
 - `@internal` in a module's later comment still marks it, by rule 14. That comment gets its usual
-  warning, and nothing else in it is used or checked.
+  warning, and any for a misplaced `@internal`. Nothing else in it is used or checked.
+- A misplaced `@internal` is reported in a repeated tag too, and in a label. Backticks excuse it in
+  the label of a `@see`, as they do a link there, but not in that of a `{@link}`.
 - A marked function still overrides, hides and clashes. A type that has it lists no other function
   under its name, by rule 12.
 - A link to something internal never goes on to an outer or overridden declaration of that name.

@@ -160,3 +160,16 @@ test "each line with a misplaced @internal is reported once, and no other" (
   expect warnings_in(source).filter(warning => warning.ends_with(message))
     == expected.map(line => "{2 + line}: {message}")
 }
+
+test "a misplaced @internal is found at the edge of a text, and beside backticks that aren't code" {
+  text = each(
+    "@returns @internal",
+    "@see @internal",
+    "`a`@internal`b`",
+    "``@internal`",
+    "\{@link f `} @internal `a`",
+    "\{@link f `@internal`}",
+  )
+  expect warnings_in("/// {text}\nfn f() -> T")
+    .has("1: @internal marks nothing unless it begins a line")
+}

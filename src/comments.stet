@@ -50,16 +50,19 @@ fn Comment.add_tag(edit self, text: Str, place: Place, edit warnings: List<Warni
   match tag {
     "@param" => {
       (name, words) = prose.first_word(rest)
+      prose.check_marks(words, start_of(words, text, place), edit warnings)
       if words.is_empty() { return :empty_tag("@param {name}".trim()) }
       if @parameters.has(name) { return :repeated_tag("@param {name}") }
       @parameters[name] = tag_ending_with(words, text, place, edit warnings)
     }
     "@returns" | "@return" => {
+      prose.check_marks(rest, start_of(rest, text, place), edit warnings)
       if rest.is_empty() { return :empty_tag(tag) }
       if @returns is not none { return :repeated_tag(tag) }
       @returns = tag_ending_with(rest, text, place, edit warnings)
     }
     "@see" => {
+      prose.check_marks(rest, start_of(rest, text, place), edit warnings)
       link = prose.parse_link(rest, place) else return :empty_tag(tag)
 
       // One link can't be inside another on a page.
@@ -80,9 +83,12 @@ fn Comment.add_tag(edit self, text: Str, place: Place, edit warnings: List<Warni
 }
 
 // `words` is the end of the tag's `whole` text, and may begin on a later line than the tag does.
+fn start_of(words: Str, whole: Str, place: Place) -> Place {
+  Place { ..place, line: place.line + whole.count("\n") - words.count("\n") }
+}
+
 fn tag_ending_with(words: Str, whole: Str, place: Place, edit warnings: List<Warning>) -> Tag {
-  start = Place { ..place, line: place.line + whole.count("\n") - words.count("\n") }
-  Tag { text: prose.parse(words, start, edit warnings), place }
+  Tag { text: prose.parse(words, start_of(words, whole, place), edit warnings), place }
 }
 
 // Returns the end of the run of lines from `start` on that have this role.
@@ -215,6 +221,7 @@ pub fn parse(lines: [CommentLine], edit warnings: List<Warning>) -> Comment {
       :text if starts_paragraph(line_roles, at) => {
         open_paragraph = comment.description.size
         text = joined(lines[at..end_of_run(line_roles, at, :text)])
+        prose.check_marks(text, place, edit warnings)
         comment.description.push(prose.parse(text, place, edit warnings))
       }
       :tag => {

@@ -102,6 +102,9 @@ fn attach(edit library: Library, id: Id, lines: [CommentLine], edit warnings: Li
   } else {
     problem = Problem.repeated_module_comment(library.full_name(id))
     warnings.push(Warning { place: lines[0].place, problem })
+
+    // That warning is the same whether or not a mark took effect.
+    warnings.append(flaws.filter(flaw => flaw.problem is :misplaced_mark))
   }
 }
 

@@ -15,6 +15,7 @@ pub type Problem =
   | malformed_link
   | link_in_label(name: Text)
   | unclosed_example
+  | misplaced_mark
   | unknown_tag(tag: Text)
   | empty_tag(tag: Text)
   | repeated_tag(tag: Text)
@@ -40,6 +41,7 @@ pub fn Problem.message(self) -> Text {
     :link_in_label(name) =>
       "the link to {name} is in the label of @see, which is shown as plain text"
     :unclosed_example => "this example has no closing line of backticks"
+    :misplaced_mark => "@internal marks nothing unless it begins a line"
     :unknown_tag("@example") => "@example isn't a tag: put an example between two lines of ```"
     :unknown_tag(tag) => "{tag} isn't a tag: the tags are @param, @returns, @see and @internal"
     :empty_tag(tag) => "{tag} has no text"

@@ -19,6 +19,8 @@ pub fn Paragraph.links(self) -> List<Link> {
 }
 
 const link_opener = "\{@link"
+const mark = "@internal"
+const word_bytes = ascii_set_where(c => c is 'a'..='z' | 'A'..='Z' | '0'..='9' | '_')
 const blanks = ascii_set(" \t\n")
 const markup_starts = ascii_set("`\{")
 
@@ -63,6 +65,12 @@ fn eat_link(edit input: scan.Scanner, place: Place) -> Link? {
   link
 }
 
+// Passes over any markup that isn't closed, and goes on to where more could start.
+fn skip_words(edit input: scan.Scanner) {
+  if not input.eat("\{") { input.skip_while("`") }
+  _ = input.eat_until_one_of(markup_starts)
+}
+
 fn Paragraph.add_words(edit self, words: Str) {
   if words.is_empty() { return }
   if edit @spans.last() is some(:words(before)) {
@@ -88,8 +96,7 @@ pub fn parse(text: Str, start: Place, edit warnings: List<Warning>) -> Paragraph
         warnings.push(Warning { place, problem: :malformed_link })
       }
 
-      if not input.eat("\{") { input.skip_while("`") }
-      _ = input.eat_until_one_of(markup_starts)
+      skip_words(edit input)
       paragraph.add_words(input.text_since(offset))
     }
 
@@ -97,4 +104,47 @@ pub fn parse(text: Str, start: Place, edit warnings: List<Warning>) -> Paragraph
   }
 
   paragraph
+}
+
+// Returns a paragraph as it was written, but with only the line breaks left of its code.
+fn without_code(text: Str, start: Place) -> Text {
+  var kept = "", input = scan.new(text)
+  while not input.is_at_end() {
+    offset = input.offset()
+    if eat_code(edit input) is some(code) {
+      kept.add("`{"\n".repeat(code.count("\n"))}`")
+    } else {
+      if eat_link(edit input, start) is none { skip_words(edit input) }
+      kept.add(input.text_since(offset))
+    }
+  }
+
+  kept
+}
+
+fn is_in_word(line: [u8], at: Int) -> Bool { line.get(at) is some(byte) and word_bytes.has(byte) }
+
+fn has_mark(line: [u8]) -> Bool {
+  for at in 0..line.size {
+    if line[at..].starts_with(mark)
+        and not is_in_word(line, at - 1)
+        and not is_in_word(line, at + mark.size) {
+      return true
+    }
+  }
+
+  false
+}
+
+// Warns once for each line of a paragraph that has @internal as a word, outside code.
+pub fn check_marks(text: Str, start: Place, edit warnings: List<Warning>) {
+  if not text.contains(mark) { return }
+  for down, line in without_code(text, start).lines() {
+    if has_mark(line) {
+      warnings.push(Warning {
+        place: Place { ..start, line: start.line + down },
+        problem: :misplaced_mark,
+      })
+    }
+  }
 }
