@@ -1011,3 +1011,30 @@ test "@internal isn't reported in code, a longer word, an example or a note" wit
     """
   with_tool(() => { _ = page_after(source, []) })
 }
+
+test "members says which parents are missing from its list, and exits with 1" with scenarios {
+  source = `
+    type Temp : File { fn keep() }
+    type File : Reader { fn seek(to: Int) }
+    type Other : Gone
+    `
+  with_tool(() => {
+    expect members_of("Temp", source) == CommandResult {
+      exit_code: 1,
+      stdout: "Temp.keep()\nFile.seek(to: Int)\n",
+      stderr: "a.api:2: warning: the parent Reader isn't a type that's in scope\n",
+    }
+  })
+}
+
+test "members passes over another type's missing parent, even on the same line" with scenarios {
+  source = `
+    type Temp : File, Gone
+    type File : Reader { fn seek(to: Int) }
+    type Reader { fn read() }
+    `
+  with_tool(() => {
+    expect members_of("File", each(source, source.replace("\n", " ")))
+      == CommandResult { stdout: "File.seek(to: Int)\nReader.read()\n" }
+  })
+}
