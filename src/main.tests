@@ -4,7 +4,7 @@ import io
 import server/scenarios { CommandResult, check_concurrent, read_file, run_command, write_file }
 import ./helpers { between, outline }
 import ./model
-import ./sketches { Scale }
+import ./sketches { Complaint, Scale }
 
 fn with_tool(scene: fn()) {
   scenarios.run(
@@ -162,15 +162,17 @@ test "two builds at once act as if one ran after the other" with scenarios {
 // These count down, so that the order of the names isn't the order of the command line.
 fn source_name(file: Int) -> Text { "part{99 - file}.api" }
 
+fn printed(warnings: [Complaint]) -> Text {
+  warnings
+    .map(each => "{source_name(each.spot.file)}:{each.spot.line}: warning: {each.message}\n")
+    .join("")
+}
+
 test "the command prints the model's warnings and writes its pages" (seed: u64, scale: Scale)
     with scenarios {
   sketch = sketches.generate(seed, scale)
   files = List.filled_by(sketch.files.size, file => source_name(file)).join(" ")
-  stderr = model.warnings(sketch)
-    .map(each => {
-      "{source_name(each.spot.file)}:{each.spot.line}: warning: {each.message}\n"
-    })
-    .join("")
+  stderr = printed(model.warnings(sketch))
 
   with_tool(() => {
     for file, source in sketch.sources() { write_file("./{source_name(file)}", source) }
@@ -487,7 +489,9 @@ test "members prints what the model says" (seed: u64, scale: Scale, is_family: B
       expected = if model.is_internal(sketch, item.path) {
         CommandResult { exit_code: 2, stderr: "refdoc: {item.full_name()} is internal\n" }
       } else {
-        CommandResult { stdout: model.interface(sketch, item) }
+        stderr = printed(model.interface_warnings(sketch, item))
+        exit_code: u8 = if stderr.is_empty() { 0 } else { 1 }
+        CommandResult { exit_code, stdout: model.interface(sketch, item), stderr }
       }
 
       expect run_command("members {item.full_name()} {files}") == expected
@@ -1036,5 +1040,34 @@ test "members passes over another type's missing parent, even on the same line" 
   with_tool(() => {
     expect members_of("File", each(source, source.replace("\n", " ")))
       == CommandResult { stdout: "File.seek(to: Int)\nReader.read()\n" }
+  })
+}
+
+// This goes by the command's own answers, and not by the model's.
+test "members never passes a shorter list when a source is forgotten" (seed: u64, scale: Scale)
+    with scenarios {
+  types = sketches.family(seed, scale).items.filter(item => item.form == :type)
+  with_tool(() => {
+    for at, item in types {
+      parents: Text = if item.parents.is_empty() { "" } else { ": {item.parents.join(", ")}" }
+      declaration = "type {item.name()} {parents} \{ fn f{at}() }"
+      write_file(
+        "./{source_name(at)}",
+        if item.path.size == 1 { declaration } else { "module m \{ {declaration} }" },
+      )
+    }
+
+    files = List.filled_by(types.size, file => source_name(file))
+    whole = run_command("members {types[0].full_name()} {files.join(" ")}")
+    expect whole.exit_code == 0
+    for forgotten in files[1..] {
+      others = files.filter(file => file != forgotten)
+      part = run_command("members {types[0].full_name()} {others.join(" ")}")
+      expect if part.stdout == whole.stdout {
+        part == whole
+      } else {
+        part.exit_code == 1 and not part.stderr.is_empty()
+      }
+    }
   })
 }

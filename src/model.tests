@@ -452,10 +452,14 @@ fn clashes(sketch: Sketch, heir: Item) -> List<Text> {
   })
 }
 
+fn missing_parents(sketch: Sketch, item: Item) -> List<Text> {
+  unknown = item.parents.filter(name => named_type(sketch, item, name) is none)
+  unknown.map(name => "the parent {name} isn't a type that's in scope")
+}
+
 fn declaration_complaints(sketch: Sketch, item: Item) -> List<Text> {
   if item.form == :function { return gaps(sketch, item) + doubtful_texts(sketch, item) }
-  unknown = item.parents.filter(name => named_type(sketch, item, name) is none)
-  var messages = unknown.map(name => "the parent {name} isn't a type that's in scope")
+  var messages = missing_parents(sketch, item)
   if ancestors(sketch, item).any(ancestor => ancestor.path == item.path) {
     messages.push("{item.full_name()} is its own ancestor")
   }
@@ -473,4 +477,12 @@ pub fn warnings(sketch: Sketch) -> List<Complaint> {
   }
 
   found.sorted_by(each => (each.spot.file, each.spot.line))
+}
+
+// Returns the warnings that the `members` command prints.
+pub fn interface_warnings(sketch: Sketch, heir: Item) -> List<Complaint> {
+  owners = precedence(sketch, heir)
+  sketch.items.filter(item => owners.has(item.path)).flat_map(item => {
+    missing_parents(sketch, item).map(message => Complaint { spot: item.spot, message })
+  })
 }
