@@ -4,7 +4,7 @@ import io
 import ./names
 import ./offers
 import ./pages
-import ./problems { Place, SourceError }
+import ./problems { Place, SourceError, Warning }
 import ./reference { Reference }
 import ./site { Site }
 
@@ -69,12 +69,15 @@ fn load(sources: Sources) -> Reference {
   }
 }
 
-fn load_and_warn(sources: Sources) -> Reference {
-  loaded = load(sources)
-  for warning in loaded.warnings {
+fn warn(sources: Sources, warnings: [Warning]) {
+  for warning in warnings {
     print_message("{located(sources, warning.place)}: warning: {warning.problem.message()}")
   }
+}
 
+fn load_and_warn(sources: Sources) -> Reference {
+  loaded = load(sources)
+  warn(sources, loaded.warnings)
   loaded
 }
 
@@ -106,7 +109,7 @@ fn build(sources: Sources, folder: Path) {
   }
 }
 
-fn print_members(name: Str, sources: Sources) {
+fn print_members(name: Str, sources: Sources) -> Outcome {
   library = load(sources).library
   id = names.resolve_type(library, library.top(), name)
     else fail Stop { outcome: :bad_input, message: "refdoc: {name} isn't a type" }
@@ -117,6 +120,10 @@ fn print_members(name: Str, sources: Sources) {
   for _, functions in offers.listed(library, id) {
     Console.print("{library.full_name(functions[0])}{library.signature(functions[0]).text()}")
   }
+
+  missing = names.missing_ancestors(library, id)
+  warn(sources, missing)
+  if missing.is_empty() { :success } else { :warnings }
 }
 
 fn run(command: Command) -> Outcome {
@@ -132,10 +139,7 @@ fn run(command: Command) -> Outcome {
       :success
     }
     :check(sources) => if load_and_warn(sources).warnings.is_empty() { :success } else { :warnings }
-    :members(name, sources) => {
-      print_members(name, sources)
-      :success
-    }
+    :members(name, sources) => print_members(name, sources)
   }
 }
 

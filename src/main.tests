@@ -445,7 +445,7 @@ test "members follows the order of ancestors, and lays signatures out as a page 
   })
 }
 
-test "members prints no warnings, even for a cycle or a missing parent" with scenarios {
+test "members warns of a missing parent once, and not of a cycle or anything else" with scenarios {
   source = `
     type A : Gone, B, B { fn f() }
     type B : A {
@@ -454,7 +454,11 @@ test "members prints no warnings, even for a cycle or a missing parent" with sce
     }
     `
   with_tool(() => {
-    expect members_of("A", source) == CommandResult { stdout: "A.f()\nB.g()\n" }
+    expect members_of("A", source) == CommandResult {
+      exit_code: 1,
+      stdout: "A.f()\nB.g()\n",
+      stderr: "a.api:1: warning: the parent Gone isn't a type that's in scope\n",
+    }
   })
 }
 
@@ -570,12 +574,20 @@ test "members and the page agree" (seed: u64, scale: Scale) with scenarios {
   sketch = sketches.family(seed, scale)
   typed = "type Typed : T0, m.T0 \{ fn z(a:Map<Text,List<.Typed?>?>,b,c:m.T1)->T0? }"
   source = "{sketch.sources().join("\n")}\n{typed}"
+  missing = if sketch.items.any(item => item.full_name() == "T0") { "m.T0" } else { "T0" }
+  stderr =
+    "a.api:{source.lines().size}: warning: the parent {missing} isn't a type that's in scope\n"
   with_tool(() => {
     write_file("a.api", source)
     expect run_command("build a.api -o docs").exit_code == 0
     for name in sketch.items.filter(item => item.form == :type).map(item => item.full_name())
         + ["Typed"] {
       expect members_of(name, source) == match read_file("docs/{name}.html") {
+        some(html) if name == "Typed" => CommandResult {
+          exit_code: 1,
+          stdout: listed_on(html, name),
+          stderr,
+        }
         some(html) => CommandResult { stdout: listed_on(html, name) }
         none => CommandResult { exit_code: 2, stderr: "refdoc: {name} is internal\n" }
       }

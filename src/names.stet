@@ -169,3 +169,10 @@ pub fn connect_parents(edit library: Library, edit warnings: List<Warning>) {
     }
   }
 }
+
+// Returns the warnings about the missing parents of a type and its ancestors, in declaration order.
+pub fn missing_ancestors(library: Library, id: Id) -> List<Warning> {
+  var warnings = List<Warning>()
+  for each in library.lineage(id).sorted() { _ = parents_of(library, each, edit warnings) }
+  warnings
+}

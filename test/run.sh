@@ -42,6 +42,10 @@ printf 'type A { fn f(x:Int) }\ntype B : A\n' > types.api
 expect_exit 0 "$PROGRAM" members B types.api
 expect_text out 'A.f(x: Int)'
 [ ! -s err ]
+echo 'type C : B, Gone' > more.api
+expect_exit 1 "$PROGRAM" members C types.api more.api
+expect_text out 'A.f(x: Int)'
+expect_text err "more.api:1: warning: the parent Gone isn't a type that's in scope"
 expect_exit 2 "$PROGRAM" members /C types.api
 expect_text err "refdoc: /C isn't a type"
 
