@@ -118,3 +118,37 @@ awk 'BEGIN {
 expect_build marked 2001 1
 [ "$(grep -c '^<dt>' marked/U1999.html)" = 25 ]
 [ "$("$PROGRAM" members U1999 marked.api | wc -l | tr -d ' ')" = 25 ]
+
+# One paragraph has a misplaced mark on each of its lines, and 50,000 more have an example each.
+awk 'BEGIN {
+  print "type A {"
+  for (l = 0; l < 100000; l++) print "/// Not `@internal`, but @internal and @internal."
+  for (p = 0; p < 50000; p++) print "///\n/// Try:\n/// ```\n/// f()\n/// ```"
+  print "fn f() }\ntype B : A { fn f() }\ntype C : B"
+}' > examples.api
+expect_build examples 4 100000
+[ "$(grep -c '^<figure>' examples/B.html) $(grep -c '<figure>' examples/C.html)" = "50000 0" ]
+
+# One heir renames all 5,000 parameters, and another moves them all.
+awk 'BEGIN {
+  print "type A {\n/// Does it."
+  for (p = 0; p < 5000; p++) print "/// @param p" p " like {@link p" p "}"
+  printf "fn f("
+  for (p = 0; p < 5000; p++) printf "p%d, ", p
+  printf ") }\ntype Renamed : A { fn f("
+  for (p = 0; p < 5000; p++) printf "q%d, ", p
+  printf ") }\ntype Moved : A { fn f("
+  for (p = 0; p < 5000; p++) printf "p%d, ", 4999 - p
+  print ") }"
+}' > renamed.api
+expect_build renamed 4 5000
+[ "$(grep -c 'like <a href="./Renamed.html#f.q' renamed/Renamed.html)" = 5000 ]
+[ "$(grep -c 'like <a href="./A.html#f.p' renamed/Moved.html)" = 5000 ]
+
+# Each type in a chain has a missing parent.
+awk 'BEGIN {
+  for (t = 0; t < 2000; t++) print "type T" t " : Gone" (t ? ", T" (t - 1) : "") " { fn f" t "() }"
+}' > missing.api
+code=0
+"$PROGRAM" members T1999 missing.api > members 2> warnings || code=$?
+[ "$code $(wc -l < members | tr -d ' ') $(wc -l < warnings | tr -d ' ')" = "1 2000 2000" ]
