@@ -46,6 +46,15 @@ echo 'type C : B, Gone' > more.api
 expect_exit 1 "$PROGRAM" members C types.api more.api
 expect_text out 'A.f(x: Int)'
 expect_text err "more.api:1: warning: the parent Gone isn't a type that's in scope"
+
+# A list that's lost has its own exit code, with or without a missing parent.
+if [ -c /dev/full ]; then
+  for name in B C; do
+    expect_exit 101 sh -c '"$@" > /dev/full' sh "$PROGRAM" members "$name" types.api more.api
+    expect_text err "couldn't write its standard output"
+  done
+fi
+
 expect_exit 2 "$PROGRAM" members /C types.api
 expect_text err "refdoc: /C isn't a type"
 
