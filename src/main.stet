@@ -30,6 +30,7 @@ table Outcome | exit_code: u8 {
   warnings    | 1
   bad_input   | 2
   not_written | 3
+  lost_output | 101
 }
 
 // Ends the run with a message.
@@ -122,8 +123,15 @@ fn print_members(name: Str, sources: Sources) -> Outcome {
   }
 
   missing = names.missing_ancestors(library, id)
+  if missing.is_empty() { return :success }
   warn(sources, missing)
-  if missing.is_empty() { :success } else { :warnings }
+
+  // The runtime only reports lost output if the run would otherwise succeed.
+  if Stdout.flush() is :failed(_) {
+    fail Stop { outcome: :lost_output, message: "The program couldn't write its standard output." }
+  }
+
+  :warnings
 }
 
 fn run(command: Command) -> Outcome {
