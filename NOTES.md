@@ -1,12 +1,7 @@
 # Notes
 
 ## Open questions
-- **Should a public type list what it inherits from an internal one?** For now it does, by rule 11,
-  unless the function has its own mark. With `File : Base` and only `Base` marked, File's page and
-  `members` have `Base.read`. That has no full entry to link to, and no warning if it's undocumented.
-- **Should a page name something internal?** For now it does wherever it would have linked to it: in
-  a comment's link, a signature, "Inherits from", "Inherited from", "Overrides" and the source of
-  inherited text. The name is plain text, by rule 5, and there's no warning.
+None.
 
 ## Rules that must always hold
 1. A page lists a function's parameters in the order they're declared, each exactly once, whatever
@@ -57,6 +52,9 @@
   the label of a `@see`, as they do a link there, but not in that of a `{@link}`.
 - A marked function still overrides, hides and clashes. A type that has it lists no other function
   under its name, by rule 12.
+- A function that a public type inherits from an internal one has no full entry to link to, and gets
+  no warning if it's undocumented.
+- A page names something internal as plain text wherever it would have linked to it, with no warning.
 - A link to something internal never goes on to an outer or overridden declaration of that name.
 - A tag with no text counts as a gap, and a tag that doesn't match its function is neither shown nor
   inherited.
