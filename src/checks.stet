@@ -38,6 +38,8 @@ fn stale_tags(comment: Comment, signature: Signature, function: Str) -> List<War
   for name, tag in comment.parameters {
     // `done` counts the tags that the loop has been through.
     invariant 0 <= done <= tags.size and _rest.size() == tags.size - done
+
+    // The first claim holds for those tags.
     invariant warnings.is_empty() == are_declared_in_order(tags[..done], signature)
     invariant if warnings.is_empty() {
       previous == if done == 0 { none } else { signature.position_of(tags[done - 1]) }
