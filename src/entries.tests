@@ -1,4 +1,4 @@
-import ./helpers { id_of }
+import ./helpers { id_of, outline, page_of, warnings_in }
 import ./reference
 
 // Returns the description, each parameter and the result, each with its author.
@@ -71,4 +71,27 @@ test "each part comes from the first ancestor that has it" {
 test "nothing comes from a child, an outer scope or a function with another name" {
   source = "/// Outer.\nfn f()\ntype A \{\n/// Other.\nfn g()\nfn f() }\ntype B : A \{\n/// Child.\nfn f() }"
   expect entry(source, "A.f") == ["-", "-"]
+}
+
+test "a parent that rewrote a description beats the grandparent" {
+  template = `
+    type Collection {
+      /// Adds it somewhere.
+      /// @param item what to add
+      fn add(item)
+    }
+    type List : Collection {
+      /// Inserts it.
+      /// @param index where it goes
+      /// @param item what to insert
+      fn add(index, item)
+    }
+    type Mid : List
+    type Deque : PARENTS {
+      fn add(index, item)
+    }
+    `
+  source = template.replace("PARENTS", each("Collection, List", "Mid, Collection"))
+  expect warnings_in(source) == []
+  expect outline(page_of(source, "Deque")).has("Inserts it. (from [List.html#add List.add])")
 }

@@ -1,9 +1,19 @@
 import ./library { Id, Library }
+import ./pages
 import ./reference
+import ./site { Site }
 
 // Returns the warnings about one source, each after its line.
 pub fn warnings_in(source: Str) -> List<Text> {
   reference.of([source]).warnings.map(each => "{each.place.line}: {each.problem.message()}")
+}
+
+// Builds all the pages of one source, and returns the HTML of the one with this name.
+pub fn page_of(source: Str, name: Str = "index") -> Text {
+  library = reference.of([source]).library
+  site = Site(library)
+  built = Map.of_pairs(site.files.map((id, file) => (file, pages.page(site, id).into_text())))
+  built.get("{name}.html") else panic("the test's source has no such page")
 }
 
 // Finds a declaration by its full name.

@@ -4,6 +4,7 @@ import io
 import server/scenarios { CommandResult, check_concurrent, read_file, run_command, write_file }
 import ./helpers { between, outline }
 import ./model
+import ./samples { disk_type, io_module }
 import ./sketches { Complaint, Scale }
 
 fn with_tool(scene: fn()) {
@@ -213,44 +214,6 @@ fn page_after(source: Str, warnings: [Str], page: Str = "index") -> Text {
   read_file("docs/{page}.html") else panic("the page wasn't written")
 }
 
-test "a commented-out function doesn't hand its comment on" with scenarios {
-  with_tool(() => {
-    html = page_after("/// Deletes everything.\n// fn wipe()\nfn save()\n", [
-      "1: warning: this comment isn't directly above a declaration",
-      "3: warning: save isn't documented",
-    ])
-    expect outline(html).last_items(2) == ["fn save()", "Not documented."]
-  })
-}
-
-test "an example keeps a line that has more than three slashes" with scenarios {
-  source = "/// Does it.\n/// ```\n///// set up\n// plain\n/// f()\n/// ```\nfn f()\n"
-  with_tool(() => {
-    expect between(page_after(source, []), "<pre><code>", "</code></pre>") == ["// set up\nf()"]
-  })
-}
-
-test "a no-break space after the slashes hides no fence and no tag" with scenarios {
-  source = """
-    ////////
-    /// Does it.
-    //
-    ///\u{a0}```
-    ///// set up
-    // plain
-    /// @param y no
-    /// ```
-    ///\u{a0}@param x the input
-    ////////
-    fn f(x)
-    """
-  with_tool(() => {
-    html = page_after(source, [])
-    expect between(html, "<pre><code>", "</code></pre>") == ["// set up\n@param y no"]
-    expect between(html, "<p>", "</p>") == ["Does it.", "the input"]
-  })
-}
-
 const file_type = `
   type File {
     /// Opens it.
@@ -348,61 +311,6 @@ test "a source's name can't color the terminal either" with scenarios {
     expect run_command("check \u{1b}[31m.api").stderr.starts_with(`\x1b[31m.api:1: `)
   })
 }
-
-test "a parent that rewrote a description beats the grandparent" with scenarios {
-  source = `
-    type Collection {
-      /// Adds it somewhere.
-      /// @param item what to add
-      fn add(item)
-    }
-    type List : Collection {
-      /// Inserts it.
-      /// @param index where it goes
-      /// @param item what to insert
-      fn add(index, item)
-    }
-    type Mid : List
-    type Deque : PARENTS {
-      fn add(index, item)
-    }
-    `
-  parents = each("Collection, List", "Mid, Collection")
-  with_tool(() => {
-    html = page_after(source.replace("PARENTS", parents), [], "Deque")
-    expect outline(html).has("Inserts it. (from [List.html#add List.add])")
-  })
-}
-
-const io_module = `
-  module io {
-    type Closeable {
-      /// Releases it.
-      fn close()
-    }
-    type Reader : Closeable {
-      /// Reads some bytes.
-      /// @param count the most to read
-      /// @returns the bytes
-      fn read(count: Int) -> Bytes
-      /// Reads a line.
-      /// @returns the line
-      fn line() -> Text?
-    }
-    type Writer : Closeable {
-      /// Writes them.
-      /// @param data the bytes
-      fn write(data)
-    }
-    type File : Reader, Writer {
-      fn read(size: Int) -> Bytes
-      /// Moves.
-      /// @param to the offset
-      fn seek(to: Int)
-    }
-    type TempFile : File
-  }
-  `
 
 fn members_of(name: Str, source: Str) -> CommandResult {
   write_file("a.api", source)
@@ -503,60 +411,6 @@ test "members prints what the model says" (seed: u64, scale: Scale, is_family: B
   })
 }
 
-test "a type's page lists what it inherits, under the ancestor that gives it" with scenarios {
-  with_tool(() => {
-    lines = outline(page_after(io_module, [], "io.File"))
-    expect lines.filter(line => line.starts_with("fn ") or line.starts_with("Inherited ")) == [
-      "fn read(size: Int) -&gt; Bytes",
-      "fn seek(to: Int)",
-      "Inherited from [io.Reader.html io.Reader]",
-      "fn [io.Reader.html#line line]() -&gt; Text?",
-      "Inherited from [io.Writer.html io.Writer]",
-      "fn [io.Writer.html#write write](data)",
-      "Inherited from [io.Closeable.html io.Closeable]",
-      "fn [io.Closeable.html#close close]()",
-    ]
-  })
-}
-
-const diamond = `
-  module m {
-    type Item
-    type A {
-      /// Takes {@link x}.
-      /// @param x the item
-      fn f(x: Item)
-    }
-    type B : A { fn f(y: Item) }
-    type C : A {
-      /// Rewrites {@link z}.
-      ///
-      /// The second paragraph isn't in the list.
-      fn f(z: Item)
-    }
-  }
-  type Item
-  type D : m.B, m.C
-  type E : m.B, m.C { fn f(w) }
-  `
-
-test "an inherited function has the text it would get if it were declared again" with scenarios {
-  with_tool(() => {
-    expect outline(page_after(diamond, [], "D"))[3..] == [
-      "Inherited from [m.B.html m.B]",
-      "fn [m.B.html#f f](y: [m.Item.html Item])",
-      "Rewrites [m.B.html#f.y y]. (from [m.C.html#f m.C.f])",
-    ]
-  })
-}
-
-test "an inherited function gets no second warning about its gaps" with scenarios {
-  with_tool(() => {
-    html = page_after("type A \{ fn f() }\ntype B : A", ["1: warning: A.f isn't documented"], "B")
-    expect outline(html).last_items(2) == ["fn [A.html#f f]()", "Not documented."]
-  })
-}
-
 // Returns a line for each function on a type's page, in the words of `members`.
 fn listed_on(html: Str, own_name: Str) -> Text {
   var text = "", owner: Text = own_name
@@ -595,54 +449,6 @@ test "members and the page agree" (seed: u64, scale: Scale) with scenarios {
   })
 }
 
-test "a type's page links to each other type that lists it as a parent, once" with scenarios {
-  with_tool(() => {
-    expect outline(page_after(io_module, [], "io.File")).last_items(2)
-      == ["Subtypes", "[io.TempFile.html io.TempFile]"]
-    expect not page_after(io_module, [], "io.TempFile").contains("Subtypes")
-    expect outline(page_after(diamond, [], "m.B")).last_items(2)
-      == ["Subtypes", "[D.html D], [E.html E]"]
-    html = page_after(
-      "type Z : A, .A\ntype A : A\ntype B : A",
-      ["2: warning: A is its own ancestor"],
-      "A",
-    )
-    expect outline(html).last_items(2) == ["Subtypes", "[Z.html Z], [B.html B]"]
-  })
-}
-
-fn overrides_on(html: Str) -> List<Text> {
-  outline(html).filter(line => line.starts_with("Overrides"))
-}
-
-test "a function links to each current one that it overrides" with scenarios {
-  with_tool(() => {
-    expect overrides_on(page_after(io_module, [], "io.File"))
-      == ["Overrides [io.Reader.html#read io.Reader.read]"]
-    expect overrides_on(page_after(diamond, [], "E"))
-      == ["Overrides [m.B.html#f m.B.f], [m.C.html#f m.C.f]"]
-    expect overrides_on(page_after(diamond, [], "m.A")) == []
-  })
-}
-
-test "on a cycle, a function overrides the others but never itself" with scenarios {
-  source = `
-    type A : B {
-      /// Does it.
-      fn f()
-      /// Does more.
-      fn g()
-    }
-    type B : A { fn f() }
-    type C : B { fn f()  fn g() }
-    `
-  warnings = ["1: warning: A is its own ancestor", "7: warning: B is its own ancestor"]
-  with_tool(() => {
-    expect overrides_on(page_after(source, warnings, "A")) == ["Overrides [B.html#f B.f]"]
-    expect overrides_on(page_after(source, warnings, "C")) == ["Overrides [A.html#g A.g]"]
-  })
-}
-
 const two_closes = `
   type Reader {
     /// Stops reading.
@@ -672,15 +478,6 @@ test "a function that's declared again, or is overridden, doesn't clash" with sc
     type Alike : Reader, Quiet
     `
   with_tool(() => { _ = page_after(two_closes + heirs, []) })
-}
-
-test "a plain comment inside an unclosed example lets two comments become one" with scenarios {
-  source = "/// Deletes everything.\n/// ```\n// fn wipe()\n/// Saves.\nfn save()\n"
-  with_tool(() => {
-    html = page_after(source, ["2: warning: this example has no closing line of backticks"])
-    expect between(html, "<p>", "</p>") == ["Deletes everything."]
-    expect between(html, "<pre><code>", "</code></pre>") == ["Saves."]
-  })
 }
 
 test "a marked function needs no documentation, and its note isn't checked" with scenarios {
@@ -896,88 +693,6 @@ test "members refuses an internal type, by the name that it was given" with scen
     expect run_command("members io.pool a.api b.api").stderr == "refdoc: io.pool isn't a type\n"
     expect members_of("T", "/// @internal\ntype T \{ fn f() }")
       == CommandResult { exit_code: 2, stderr: "refdoc: T is internal\n" }
-  })
-}
-
-const disk_type = `
-  type Disk {
-    /// Overwrites {@link to} with {@link from}.
-    /// @param from the file to read
-    /// @param to the file that is lost
-    fn copy(from, to)
-  }
-
-  `
-
-test "an inherited link follows a parameter that was renamed, and not one that moved"
-    with scenarios {
-  source = disk_type + `
-    type Cloud : Disk {
-      /// @param to the file that is lost
-      /// @param from the file to read
-      fn copy(to, from)
-    }
-    type Sub : Cloud
-    type Tape : Disk { fn copy(source, target) }
-    type List {
-      /// Adds {@link item} to the list.
-      /// @param item what to add
-      fn add(item)
-    }
-    type Deque : List {
-      /// @param index where it goes
-      /// @param item what to add
-      fn add(index, item)
-    }
-    `
-  from_disk = "(from [Disk.html#copy Disk.copy])"
-  as_written = "Overwrites [Disk.html#copy.to to] with [Disk.html#copy.from from]. {from_disk}"
-  with_tool(() => {
-    expect outline(page_after(source, [], "Cloud")).has(as_written)
-    expect outline(page_after(source, [], "Sub")).has(as_written)
-    expect outline(page_after(source, [], "Tape")).has(
-      "Overwrites [Tape.html#copy.target target] with [Tape.html#copy.source source]. {from_disk}"
-    )
-    expect outline(page_after(source, [], "Deque"))
-      .has("Adds [List.html#add.item item] to the list. (from [List.html#add List.add])")
-  })
-}
-
-test "an example stays with the paragraph above it, and is inherited with it" with scenarios {
-  source = `
-    type A {
-      /// Never do this:
-      /// ```
-      /// remove(root)
-      /// ```
-      /// Do this instead:
-      ///
-      /// ```
-      /// remove(tmp)
-      /// ```
-      /// @param path what to remove
-      /// ```
-      /// remove(last)
-      /// ```
-      fn remove(path)
-    }
-    type B : A { fn remove(path) }
-    type C : A
-    type D : A {
-      /// Keeps a copy.
-      fn remove(path)
-    }
-    `
-  advice: List<Text> = ["Never do this:", "remove(root)", "Do this instead:", "remove(tmp)"]
-  from_a = "(from [A.html#remove A.remove])"
-  with_tool(() => {
-    expect outline(page_after(source, [], "A"))[4..13]
-      == advice + ["Parameters", "path", "what to remove", "Examples", "remove(last)"]
-    expect outline(page_after(source, [], "B"))[6..]
-      == advice + [from_a, "Parameters", "path", "what to remove {from_a}"]
-    expect outline(page_after(source, [], "C"))[5..] == ["Never do this:"]
-    expect outline(page_after(source, [], "D"))[6..]
-      == ["Keeps a copy.", "Parameters", "path", "what to remove {from_a}"]
   })
 }
 

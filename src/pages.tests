@@ -1,14 +1,15 @@
-import ./helpers { between, id_of }
+import ./helpers { between, id_of, outline, page_of, warnings_in }
 import ./reference
+import ./samples { io_module }
 
 fn body(scope: Str) -> Text {
-  library = reference.of([source]).library
+  library = reference.of([tools]).library
   html = page(Site(library), id_of(library, scope))
   (_, some(rest)) = html.text().cut_text("<body>\n") else panic("the page has no body")
   rest.trim_suffix("\n</body>\n</html>\n")
 }
 
-const source = `
+const tools = `
   /// Tools.
   ///
   /// More.
@@ -81,6 +82,132 @@ test "a type's page has its functions, and says what they inherit" {
     <p><a href="./m.Base.html#copy">the original</a></p>
     </section>
     `
+}
+
+test "a type's page lists what it inherits, under the ancestor that gives it" {
+  expect warnings_in(io_module) == []
+  lines = outline(page_of(io_module, "io.File"))
+  expect lines.filter(line => line.starts_with("fn ") or line.starts_with("Inherited ")) == [
+    "fn read(size: Int) -&gt; Bytes",
+    "fn seek(to: Int)",
+    "Inherited from [io.Reader.html io.Reader]",
+    "fn [io.Reader.html#line line]() -&gt; Text?",
+    "Inherited from [io.Writer.html io.Writer]",
+    "fn [io.Writer.html#write write](data)",
+    "Inherited from [io.Closeable.html io.Closeable]",
+    "fn [io.Closeable.html#close close]()",
+  ]
+}
+
+const diamond = `
+  module m {
+    type Item
+    type A {
+      /// Takes {@link x}.
+      /// @param x the item
+      fn f(x: Item)
+    }
+    type B : A { fn f(y: Item) }
+    type C : A {
+      /// Rewrites {@link z}.
+      ///
+      /// The second paragraph isn't in the list.
+      fn f(z: Item)
+    }
+  }
+  type Item
+  type D : m.B, m.C
+  type E : m.B, m.C { fn f(w) }
+  `
+
+test "an inherited function has the text it would get if it were declared again" {
+  expect warnings_in(diamond) == []
+  expect outline(page_of(diamond, "D"))[3..] == [
+    "Inherited from [m.B.html m.B]",
+    "fn [m.B.html#f f](y: [m.Item.html Item])",
+    "Rewrites [m.B.html#f.y y]. (from [m.C.html#f m.C.f])",
+  ]
+}
+
+test "an inherited function gets no second warning about its gaps" {
+  source = "type A \{ fn f() }\ntype B : A"
+  expect warnings_in(source) == ["1: A.f isn't documented"]
+  expect outline(page_of(source, "B")).last_items(2) == ["fn [A.html#f f]()", "Not documented."]
+}
+
+test "a type's page links to each other type that lists it as a parent, once" {
+  expect outline(page_of(io_module, "io.File")).last_items(2)
+    == ["Subtypes", "[io.TempFile.html io.TempFile]"]
+  expect not page_of(io_module, "io.TempFile").contains("Subtypes")
+  expect outline(page_of(diamond, "m.B")).last_items(2) == ["Subtypes", "[D.html D], [E.html E]"]
+
+  source = "type Z : A, .A\ntype A : A\ntype B : A"
+  expect warnings_in(source) == ["2: A is its own ancestor"]
+  expect outline(page_of(source, "A")).last_items(2) == ["Subtypes", "[Z.html Z], [B.html B]"]
+}
+
+fn overrides_on(html: Str) -> List<Text> {
+  outline(html).filter(line => line.starts_with("Overrides"))
+}
+
+test "a function links to each current one that it overrides" {
+  expect overrides_on(page_of(io_module, "io.File"))
+    == ["Overrides [io.Reader.html#read io.Reader.read]"]
+  expect overrides_on(page_of(diamond, "E")) == ["Overrides [m.B.html#f m.B.f], [m.C.html#f m.C.f]"]
+  expect overrides_on(page_of(diamond, "m.A")) == []
+}
+
+test "on a cycle, a function overrides the others but never itself" {
+  source = `
+    type A : B {
+      /// Does it.
+      fn f()
+      /// Does more.
+      fn g()
+    }
+    type B : A { fn f() }
+    type C : B { fn f()  fn g() }
+    `
+  expect warnings_in(source) == ["1: A is its own ancestor", "7: B is its own ancestor"]
+  expect overrides_on(page_of(source, "A")) == ["Overrides [B.html#f B.f]"]
+  expect overrides_on(page_of(source, "C")) == ["Overrides [A.html#g A.g]"]
+}
+
+test "an example stays with the paragraph above it, and is inherited with it" {
+  source = `
+    type A {
+      /// Never do this:
+      /// ```
+      /// remove(root)
+      /// ```
+      /// Do this instead:
+      ///
+      /// ```
+      /// remove(tmp)
+      /// ```
+      /// @param path what to remove
+      /// ```
+      /// remove(last)
+      /// ```
+      fn remove(path)
+    }
+    type B : A { fn remove(path) }
+    type C : A
+    type D : A {
+      /// Keeps a copy.
+      fn remove(path)
+    }
+    `
+  advice: List<Text> = ["Never do this:", "remove(root)", "Do this instead:", "remove(tmp)"]
+  from_a = "(from [A.html#remove A.remove])"
+  expect warnings_in(source) == []
+  expect outline(page_of(source, "A"))[4..13]
+    == advice + ["Parameters", "path", "what to remove", "Examples", "remove(last)"]
+  expect outline(page_of(source, "B"))[6..]
+    == advice + [from_a, "Parameters", "path", "what to remove {from_a}"]
+  expect outline(page_of(source, "C"))[5..] == ["Never do this:"]
+  expect outline(page_of(source, "D"))[6..]
+    == ["Keeps a copy.", "Parameters", "path", "what to remove {from_a}"]
 }
 
 // Pieces of text that a comment or a browser could take for markup.

@@ -1,6 +1,7 @@
 import ./entries
-import ./helpers { id_of }
+import ./helpers { id_of, outline, page_of, warnings_in }
 import ./reference
+import ./samples { disk_type }
 
 fn files(source: Str) -> List<Text> {
   library = reference.of([source]).library
@@ -51,6 +52,38 @@ test "an inherited link means what it meant to its author" {
     == `<a href="./old.html#help"><code>help</code></a> `
       + `<a href="./old.Base.html#f.a"><code>a</code></a> `
       + `<a href="./old.Base.html#f.b"><code>b</code></a>`
+}
+
+test "an inherited link follows a parameter that was renamed, and not one that moved" {
+  source = disk_type + `
+    type Cloud : Disk {
+      /// @param to the file that is lost
+      /// @param from the file to read
+      fn copy(to, from)
+    }
+    type Sub : Cloud
+    type Tape : Disk { fn copy(source, target) }
+    type List {
+      /// Adds {@link item} to the list.
+      /// @param item what to add
+      fn add(item)
+    }
+    type Deque : List {
+      /// @param index where it goes
+      /// @param item what to add
+      fn add(index, item)
+    }
+    `
+  from_disk = "(from [Disk.html#copy Disk.copy])"
+  as_written = "Overwrites [Disk.html#copy.to to] with [Disk.html#copy.from from]. {from_disk}"
+  expect warnings_in(source) == []
+  expect outline(page_of(source, "Cloud")).has(as_written)
+  expect outline(page_of(source, "Sub")).has(as_written)
+  expect outline(page_of(source, "Tape")).has(
+    "Overwrites [Tape.html#copy.target target] with [Tape.html#copy.source source]. {from_disk}"
+  )
+  expect outline(page_of(source, "Deque"))
+    .has("Adds [List.html#add.item item] to the list. (from [List.html#add List.add])")
 }
 
 test "a comment can't add markup" {

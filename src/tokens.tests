@@ -1,3 +1,5 @@
+import ./helpers { between, outline, page_of, warnings_in }
+
 fn texts(source: Str) -> Text {
   var warnings = List<Warning>()
   split(source, 0, edit warnings).list.map(token => token.text).join(" ").trim()
@@ -68,4 +70,45 @@ test "an unclosed example stops at its comment's last line" {
 
 test "an unclosed example doesn't reach into the next comment" {
   expect attached("/// ```\n{each("a", "")}\n/// Old.\n// b\n/// New.\nc").last() == "c: New."
+}
+
+test "a commented-out function doesn't hand its comment on" {
+  source = "/// Deletes everything.\n// fn wipe()\nfn save()\n"
+  expect warnings_in(source)
+    == ["1: this comment isn't directly above a declaration", "3: save isn't documented"]
+  expect outline(page_of(source)).last_items(2) == ["fn save()", "Not documented."]
+}
+
+test "a plain comment inside an unclosed example lets two comments become one" {
+  source = "/// Deletes everything.\n/// ```\n// fn wipe()\n/// Saves.\nfn save()\n"
+  expect warnings_in(source) == ["2: this example has no closing line of backticks"]
+  html = page_of(source)
+  expect between(html, "<p>", "</p>") == ["Deletes everything."]
+  expect between(html, "<pre><code>", "</code></pre>") == ["Saves."]
+}
+
+test "an example keeps a line that has more than three slashes" {
+  source = "/// Does it.\n/// ```\n///// set up\n// plain\n/// f()\n/// ```\nfn f()\n"
+  expect warnings_in(source) == []
+  expect between(page_of(source), "<pre><code>", "</code></pre>") == ["// set up\nf()"]
+}
+
+test "a no-break space after the slashes hides no fence and no tag" {
+  source = """
+    ////////
+    /// Does it.
+    //
+    ///\u{a0}```
+    ///// set up
+    // plain
+    /// @param y no
+    /// ```
+    ///\u{a0}@param x the input
+    ////////
+    fn f(x)
+    """
+  expect warnings_in(source) == []
+  html = page_of(source)
+  expect between(html, "<pre><code>", "</code></pre>") == ["// set up\n@param y no"]
+  expect between(html, "<p>", "</p>") == ["Does it.", "the input"]
 }

@@ -1,0 +1,41 @@
+// Sources that the tests of several modules share.
+
+pub const io_module = `
+  module io {
+    type Closeable {
+      /// Releases it.
+      fn close()
+    }
+    type Reader : Closeable {
+      /// Reads some bytes.
+      /// @param count the most to read
+      /// @returns the bytes
+      fn read(count: Int) -> Bytes
+      /// Reads a line.
+      /// @returns the line
+      fn line() -> Text?
+    }
+    type Writer : Closeable {
+      /// Writes them.
+      /// @param data the bytes
+      fn write(data)
+    }
+    type File : Reader, Writer {
+      fn read(size: Int) -> Bytes
+      /// Moves.
+      /// @param to the offset
+      fn seek(to: Int)
+    }
+    type TempFile : File
+  }
+  `
+
+pub const disk_type = `
+  type Disk {
+    /// Overwrites {@link to} with {@link from}.
+    /// @param from the file to read
+    /// @param to the file that is lost
+    fn copy(from, to)
+  }
+
+  `
