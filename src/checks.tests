@@ -1,4 +1,5 @@
-import ./helpers { warnings_in }
+import ./helpers { outline, page_of, warnings_in }
+import ./samples { disk_type, file_type }
 
 test "a comment that matches its function has no warnings" {
   expect warnings_in("/// Adds.\n/// @param a x\n/// @param b y\n/// @returns z\nfn f(a, b) -> T")
@@ -55,6 +56,51 @@ test "what's missing is reported, unless it's inherited" {
     "9: Child.f has no @param for added",
     "9: Child.f inherits the text for renamed from a in Base.f, whose parameters differ",
   ]
+}
+
+test "text that's inherited from a longer list of parameters is reported" {
+  source = file_type + "type Temp : File \{\n  fn open(mode)\n}\n"
+  expect warnings_in(source)
+    == ["8: Temp.open inherits the text for mode from path in File.open, whose parameters differ"]
+  expect outline(page_of(source, "Temp")).last()
+    == "where it is (from path in [File.html#open File.open])"
+}
+
+test "text that's inherited by a parameter that has moved is reported" {
+  source =
+    file_type + "type Swapped : File \{\n  /// @param mode its own text\n  fn open(mode, path)\n}\n"
+  expect warnings_in(source) == [
+    "9: Swapped.open inherits the text for path from mode in File.open, whose parameters differ",
+  ]
+  expect outline(page_of(source, "Swapped")).last()
+    == "how to open it (from mode in [File.html#open File.open])"
+}
+
+test "a parameter that takes the place of one that moved is reported" {
+  source = disk_type + `
+    type Cloud : Disk {
+      /// Uploads it.
+      /// @param to where it goes
+      fn copy(to, log)
+    }
+    `
+  expect warnings_in(source)
+    == ["10: Cloud.copy inherits the text for log from to in Disk.copy, whose parameters differ"]
+  expect outline(page_of(source, "Cloud")).last()
+    == "the file that is lost (from to in [Disk.html#copy Disk.copy])"
+}
+
+test "a parameter that's only renamed, is kept or has its own text isn't reported" {
+  source = file_type + `
+    type Renamed : File { fn open(place, how) }
+    type Shorter : File { fn open(path) }
+    type Temp : File {
+      /// @param mode its own text
+      fn open(mode)
+    }
+    `
+  expect warnings_in(source) == []
+  expect outline(page_of(source, "Temp")).last() == "its own text"
 }
 
 // The text around a place in a comment, outside code and examples, where words can be written.

@@ -1,4 +1,4 @@
-import ./helpers { warnings_in }
+import ./helpers { outline, page_of, warnings_in }
 import ./reference
 import ./sketches { Scale }
 
@@ -22,6 +22,37 @@ test "each name gets one warning, which has full names and the first function th
     }
     `
   expect clashes_in(source) == ["6: m.T g m.A m.B.g", "6: m.T f m.A m.B.f"]
+}
+
+const two_closes = `
+  type Reader {
+    /// Stops reading.
+    fn close()
+  }
+  type Writer {
+    /// Stops writing.
+    /// @param flush whether to send the rest
+    fn close(flush)
+  }
+
+  `
+
+test "a clash is reported only where the two functions meet" {
+  source =
+    two_closes + "type Duplex : Reader, Writer\ntype Socket : Duplex\ntype Pipe : Writer, Duplex\n"
+  expect warnings_in(source)
+    == ["10: Duplex inherits close from Reader, which hides Writer.close, whose parameters differ"]
+  expect outline(page_of(source, "Socket")).last() == "Stops reading."
+}
+
+test "a function that's declared again, or is overridden, doesn't clash" {
+  source = two_closes + `
+    type Own : Reader, Writer { fn close() }
+    type Quiet : Writer { fn close() }
+    type Alike : Reader, Quiet
+    `
+  expect warnings_in(source) == []
+  expect outline(page_of(source, "Alike")).last() == "Stops reading."
 }
 
 const pair = "type A \{ fn f() }  type B \{ fn f(x) }\n"

@@ -4,7 +4,7 @@ import io
 import server/scenarios { CommandResult, check_concurrent, read_file, run_command, write_file }
 import ./helpers { between, outline }
 import ./model
-import ./samples { disk_type, io_module }
+import ./samples { file_type, io_module }
 import ./sketches { Complaint, Scale }
 
 fn with_tool(scene: fn()) {
@@ -214,50 +214,6 @@ fn page_after(source: Str, warnings: [Str], page: Str = "index") -> Text {
   read_file("docs/{page}.html") else panic("the page wasn't written")
 }
 
-const file_type = `
-  type File {
-    /// Opens it.
-    /// @param path where it is
-    /// @param mode how to open it
-    fn open(path, mode)
-  }
-
-  `
-
-test "text that's inherited from a longer list of parameters is reported" with scenarios {
-  with_tool(() => {
-    html = page_after(
-      file_type + "type Temp : File \{\n  fn open(mode)\n}\n",
-      [
-        "8: warning: Temp.open inherits the text for mode from path in File.open, whose parameters differ",
-      ],
-      "Temp",
-    )
-    expect outline(html).last() == "where it is (from path in [File.html#open File.open])"
-  })
-}
-
-test "text that's inherited by a parameter that has moved is reported" with scenarios {
-  swapped = "type Swapped : File \{\n  /// @param mode its own text\n  fn open(mode, path)\n}\n"
-  with_tool(() => {
-    _ = page_after(file_type + swapped, [
-      "9: warning: Swapped.open inherits the text for path from mode in File.open, whose parameters differ",
-    ])
-  })
-}
-
-test "a parameter that's only renamed, is kept or has its own text isn't reported" with scenarios {
-  children = `
-    type Renamed : File { fn open(place, how) }
-    type Shorter : File { fn open(path) }
-    type Temp : File {
-      /// @param mode its own text
-      fn open(mode)
-    }
-    `
-  with_tool(() => { _ = page_after(file_type + children, []) })
-}
-
 test "a color code in a tag's name doesn't reach the terminal" with scenarios {
   with_tool(() => {
     _ = page_after("/// Does it.\n/// @foo\u{1b}[31m red\nfn f()\n", [
@@ -447,37 +403,6 @@ test "members and the page agree" (seed: u64, scale: Scale) with scenarios {
       }
     }
   })
-}
-
-const two_closes = `
-  type Reader {
-    /// Stops reading.
-    fn close()
-  }
-  type Writer {
-    /// Stops writing.
-    /// @param flush whether to send the rest
-    fn close(flush)
-  }
-
-  `
-
-test "a clash is reported only where the two functions meet" with scenarios {
-  heirs = "type Duplex : Reader, Writer\ntype Socket : Duplex\ntype Pipe : Writer, Duplex\n"
-  with_tool(() => {
-    _ = page_after(two_closes + heirs, [
-      "10: warning: Duplex inherits close from Reader, which hides Writer.close, whose parameters differ",
-    ])
-  })
-}
-
-test "a function that's declared again, or is overridden, doesn't clash" with scenarios {
-  heirs = `
-    type Own : Reader, Writer { fn close() }
-    type Quiet : Writer { fn close() }
-    type Alike : Reader, Quiet
-    `
-  with_tool(() => { _ = page_after(two_closes + heirs, []) })
 }
 
 test "a marked function needs no documentation, and its note isn't checked" with scenarios {
@@ -693,26 +618,6 @@ test "members refuses an internal type, by the name that it was given" with scen
     expect run_command("members io.pool a.api b.api").stderr == "refdoc: io.pool isn't a type\n"
     expect members_of("T", "/// @internal\ntype T \{ fn f() }")
       == CommandResult { exit_code: 2, stderr: "refdoc: T is internal\n" }
-  })
-}
-
-test "a parameter that takes the place of one that moved is reported" with scenarios {
-  cloud = `
-    type Cloud : Disk {
-      /// Uploads it.
-      /// @param to where it goes
-      fn copy(to, log)
-    }
-    `
-  with_tool(() => {
-    html = page_after(
-      disk_type + cloud,
-      [
-        "10: warning: Cloud.copy inherits the text for log from to in Disk.copy, whose parameters differ",
-      ],
-      "Cloud",
-    )
-    expect outline(html).last() == "the file that is lost (from to in [Disk.html#copy Disk.copy])"
   })
 }
 

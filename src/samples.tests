@@ -39,3 +39,13 @@ pub const disk_type = `
   }
 
   `
+
+pub const file_type = `
+  type File {
+    /// Opens it.
+    /// @param path where it is
+    /// @param mode how to open it
+    fn open(path, mode)
+  }
+
+  `
