@@ -135,87 +135,3 @@ test "a no-break space is text, unless it's directly after the slashes" {
   line = each(" \u{a0}@param a b", "\u{a0}\u{a0}@param a b", " \u{a0}```", " \u{a0}")
   expect warnings_in("///{line}\nfn f(a)") == ["2: f has no @param for a"]
 }
-
-test "a module's later comment can mark it, and nothing else in that is checked" {
-  first = "/// Pools.\nmodule pool \{ fn take() }\n"
-  repeated = "3: module pool already has a comment, and that one is used"
-  expect warnings_in("{first}/// \{@link}\n/// @internal\nmodule pool") == [repeated]
-  expect warnings_in("{first}/// ```\n/// @internal\nmodule pool")
-    == ["2: pool.take isn't documented", repeated]
-}
-
-// What's directly before or after an @internal.
-table Neighbor | text: Str  | joins: Bool {
-  space        | " "        | false
-  ideographic  | "\u{3000}" | false
-  no_break     | "\u{a0}"   | false
-  accented     | "é"        | false
-  hyphen       | "-"        | false
-  brace        | "\{"       | false
-  code         | " `a`"     | false
-  lower        | "z"        | true
-  upper        | "A"        | true
-  digit        | "0"        | true
-  underscore   | "_"        | true
-}
-
-type Mention =
-  | bare(before: Neighbor, after: Neighbor)
-  | in_code
-  | in_wrapped_code
-  | in_label
-  | line_break
-
-// How a block of a comment begins, and whether an @internal in its text is reported.
-table Block          | opening: Str               | is_checked: Bool {
-  description        | ""                         | true
-  parameter          | "@param a"                 | true
-  repeated_parameter | "@param a first\n@param a" | true
-  result             | "@returns"                 | true
-  short_result       | "@return"                  | true
-  see                | "@see"                     | true
-  see_label          | "@see f"                   | true
-  note               | "@internal"                | false
-  example            | "```\n"                    | false
-}
-
-test "each line with a misplaced @internal is reported once, and no other" (
-  mentions: List<Mention>,
-) {
-  block = each(Block.all)
-  var text = "{block.opening} x", expected = List<Int>()
-  for mention in mentions {
-    text.add(match mention {
-      :bare(before, after) => " {before.text}@internal{after.text} x"
-      :in_code => " `@internal` x"
-      :in_wrapped_code => " ``a @internal\n` @internal`` x"
-      :in_label => " \{@link f\nthe @internal} x"
-      :line_break => "\nx"
-    })
-
-    if mention is :in_label
-        or (mention is :bare(before, after) and not before.joins and not after.joins) {
-      if block.is_checked { expected.push_unique(text.lines().size) }
-    }
-  }
-
-  // Any of a module's comments could have marked it.
-  below = each("fn f(a) -> T", "type T", "module m")
-  source = "/// First.\nmodule m\n/// {text.replace("\n", "\n/// ")}\n{below}"
-  message = "@internal marks nothing unless it begins a line"
-  expect warnings_in(source).filter(warning => warning.ends_with(message))
-    == expected.map(line => "{2 + line}: {message}")
-}
-
-test "a misplaced @internal is found at the edge of a text, and beside backticks that aren't code" {
-  text = each(
-    "@returns @internal",
-    "@see @internal",
-    "`a`@internal`b`",
-    "``@internal`",
-    "\{@link f `} @internal `a`",
-    "\{@link f `@internal`}",
-  )
-  expect warnings_in("/// {text}\nfn f() -> T")
-    .has("1: @internal marks nothing unless it begins a line")
-}

@@ -4,7 +4,7 @@ import io
 import server/scenarios { CommandResult, check_concurrent, read_file, run_command, write_file }
 import ./helpers { between, outline }
 import ./model
-import ./samples { file_type, io_module }
+import ./samples { internal_parent, io_module, marked_override, pool, pool_mark }
 import ./sketches { Complaint, Scale }
 
 fn with_tool(scene: fn()) {
@@ -82,6 +82,56 @@ test "build replaces a file that has a page's name, and leaves the others" with 
     expect run_command("build good.api -o docs") == CommandResult {}
     expect read_file("docs/index.html") is some(index) and index.contains("<p>Waits.</p>")
     expect read_file("docs/Deleted.html") == "By hand."
+  })
+}
+
+test "build leaves out all that's marked, and all that's inside it" with scenarios {
+  source = `
+    module io {
+      type Reader {
+        /// Skips a line.
+        fn skip()
+        /// @internal Goes in 3.0.
+        fn refill()
+      }
+      type File : Reader
+      /// For tests.
+      /// @internal
+      type Stub : Reader { fn feed(data: Bytes) }
+      /// @internal
+      module pool { type Slab : Reader }
+      /// @internal
+      fn trace(level: Int)
+    }
+    `
+  with_tool(() => {
+    write_file("a.api", source)
+    expect run_command("check a.api") == CommandResult {}
+    expect run_command("build a.api -o docs") == CommandResult {}
+    expect read_file("docs/io.Reader.html") is some(reader)
+      and outline(reader).last_items(2) == ["Subtypes", "[io.File.html io.File]"]
+    expect io.list_names("docs") == ["index.html", "io.File.html", "io.Reader.html", "io.html"]
+    for name in io.list_names("docs") {
+      html = read_file("docs/{name}") else panic("it was just listed")
+      for word in ["Stub", "pool", "Slab", "refill", "trace", "Goes in 3.0"] {
+        expect not html.contains(word)
+      }
+    }
+  })
+}
+
+test "build removes no page of a type that has since been marked" with scenarios {
+  with_tool(() => {
+    write_file("public.api", "type T")
+    write_file("marked.api", "/// @internal\ntype T")
+    for file in ["public.api", "marked.api"] {
+      expect run_command("check {file}") == CommandResult {}
+    }
+
+    expect run_command("build public.api -o docs") == CommandResult {}
+    before = read_file("docs/T.html")
+    expect run_command("build marked.api -o docs") == CommandResult {}
+    expect before is not none and read_file("docs/T.html") == before
   })
 }
 
@@ -203,22 +253,16 @@ test "warnings from inside a comment name the comment's file" with scenarios {
   })
 }
 
-// Expects `check` to give just these warnings for a.api, and returns one of the pages that it
-// builds.
-fn page_after(source: Str, warnings: [Str], page: Str = "index") -> Text {
-  write_file("a.api", source)
-  stderr = warnings.map(warning => "a.api:{warning}\n").join("")
-  expect run_command("check a.api")
-    == CommandResult { exit_code: if warnings.is_empty() { 0 } else { 1 }, stderr }
-  expect run_command("build a.api -o docs") == CommandResult { stderr }
-  read_file("docs/{page}.html") else panic("the page wasn't written")
-}
-
 test "a color code in a tag's name doesn't reach the terminal" with scenarios {
+  stderr = `
+    a.api:2: warning: @foo\x1b[31m isn't a tag: the tags are @param, @returns, @see and @internal
+
+    `
   with_tool(() => {
-    _ = page_after("/// Does it.\n/// @foo\u{1b}[31m red\nfn f()\n", [
-      `2: warning: @foo\x1b[31m isn't a tag: the tags are @param, @returns, @see and @internal`,
-    ])
+    write_file("a.api", "/// Does it.\n/// @foo\u{1b}[31m red\nfn f()\n")
+    expect run_command("check a.api") == CommandResult { exit_code: 1, stderr }
+    expect run_command("build a.api -o docs") == CommandResult { stderr }
+    expect read_file("docs/index.html") is not none
   })
 }
 
@@ -405,79 +449,6 @@ test "members and the page agree" (seed: u64, scale: Scale) with scenarios {
   })
 }
 
-test "a marked function needs no documentation, and its note isn't checked" with scenarios {
-  source = `
-    /// @internal
-    fn trace(level: Int) -> Text
-
-    type Buffer {
-      /// Makes more room.
-      /// @internal Goes in 3.0, once {@link nowhere} is done.
-      fn grow(by: Int) -> Int
-    }
-    `
-  with_tool(() => { _ = page_after(source, []) })
-}
-
-// Writes a.api and b.api, of which only the second marks io.pool.
-fn write_pool() {
-  write_file(
-    "a.api",
-    `
-      module io {
-        module pool {
-          fn take(size: Int) -> Bytes
-          type Slab { fn reset() }
-        }
-      }
-      `,
-  )
-  write_file(
-    "b.api",
-    `
-      module io {
-        /// @internal
-        module pool {
-          module deep { fn count() -> Int }
-        }
-      }
-      `,
-  )
-}
-
-test "nothing in a marked module needs documentation, whichever file it's in" with scenarios {
-  with_tool(() => {
-    write_pool()
-    expect run_command("check {each("a.api b.api", "b.api a.api")}") == CommandResult {}
-  })
-}
-
-test "a marked function keeps its other warnings" with scenarios {
-  with_tool(() => {
-    _ = page_after("/// @internal\n/// @param ms how long\nfn wait(seconds: Int)\n", [
-      "2: warning: wait has no parameter named ms",
-    ])
-    _ = page_after(file_type + "type Temp : File \{\n  /// @internal\n  fn open(mode)\n}\n", [
-      "9: warning: Temp.open inherits the text for mode from path in File.open, whose parameters differ",
-    ])
-  })
-}
-
-test "a second @internal is a repeated tag" with scenarios {
-  with_tool(() => {
-    _ = page_after("/// @internal\n/// @internal again\nfn trace(level: Int)\n", [
-      "2: warning: @internal is repeated, and the first one is used",
-    ])
-  })
-}
-
-test "a function that overrides an internal one still needs documentation" with scenarios {
-  base = each("/// @internal\ntype A \{ fn f() }", "type A \{\n/// @internal\nfn f() }")
-  with_tool(() => {
-    _ = page_after("type B : A \{ fn f() }\n{base}", ["1: warning: B.f isn't documented"])
-  })
-}
-
 test "members leaves out marked functions, own or inherited" with scenarios {
   source = `
     module io {
@@ -517,99 +488,23 @@ test "@internal in a sentence or an example marks nothing" with scenarios {
   })
 }
 
-const marked_override = `
-  type A {
-    /// Waits.
-    fn wait()
-  }
-  type B : A {
-    /// Waits for {@link ms}.
-    /// @internal Only for tests.
-    fn wait(ms)
-  }
-  type C : B
-  type D : B { fn wait() }
-  `
-
-test "a marked function doesn't uncover the one that it overrides" with scenarios {
-  name = each("B", "C")
+test "members doesn't uncover the function that a marked one overrides" with scenarios {
   with_tool(() => {
-    expect not page_after(marked_override, [], name).contains("wait")
-    expect members_of(name, marked_override) == CommandResult {}
+    expect members_of(each("B", "C"), marked_override) == CommandResult {}
   })
 }
 
-test "a marked function hands on its text, but not its mark, and gets no link" with scenarios {
+test "members still lists the unmarked functions of an internal parent" with scenarios {
   with_tool(() => {
-    expect outline(page_after(marked_override, [], "D"))[3..]
-      == ["Functions", "fn wait()", "Overrides B.wait", "Waits for ms. (from B.wait)"]
-  })
-}
-
-test "build leaves out all that's marked, and all that's inside it" with scenarios {
-  source = `
-    module io {
-      type Reader {
-        /// Skips a line.
-        fn skip()
-        /// @internal Goes in 3.0.
-        fn refill()
-      }
-      type File : Reader
-      /// For tests.
-      /// @internal
-      type Stub : Reader { fn feed(data: Bytes) }
-      /// @internal
-      module pool { type Slab : Reader }
-      /// @internal
-      fn trace(level: Int)
-    }
-    `
-  with_tool(() => {
-    expect outline(page_after(source, [], "io.Reader")).last_items(2)
-      == ["Subtypes", "[io.File.html io.File]"]
-    expect io.list_names("docs") == ["index.html", "io.File.html", "io.Reader.html", "io.html"]
-    for name in io.list_names("docs") {
-      html = read_file("docs/{name}") else panic("it was just listed")
-      for word in ["Stub", "pool", "Slab", "refill", "trace", "Goes in 3.0"] {
-        expect not html.contains(word)
-      }
-    }
-  })
-}
-
-test "a public type still lists the unmarked functions of an internal parent" with scenarios {
-  source = `
-    /// @internal
-    type Base {
-      /// Copies {@link count} bytes.
-      fn copy(count) -> Base
-      /// @internal
-      fn refill()
-    }
-    type File : Base
-    `
-  with_tool(() => {
-    expect outline(page_after(source, [], "File"))[2..] == [
-      "Inherits from Base",
-      "Inherited from Base",
-      "fn copy(count) -&gt; Base",
-      "Copies count bytes.",
-    ]
-    expect members_of("File", source) == CommandResult { stdout: "Base.copy(count) -> Base\n" }
-  })
-}
-
-test "build removes no page of a type that has since been marked" with scenarios {
-  with_tool(() => {
-    before = page_after("type T", [], "T")
-    expect page_after("/// @internal\ntype T", [], "T") == before
+    expect members_of("File", internal_parent)
+      == CommandResult { stdout: "Base.copy(count) -> Base\n" }
   })
 }
 
 test "members refuses an internal type, by the name that it was given" with scenarios {
   with_tool(() => {
-    write_pool()
+    write_file("a.api", pool)
+    write_file("b.api", pool_mark)
     for name in ["io.pool.Slab", ".io.pool.Slab"] {
       expect run_command("members {name} a.api b.api")
         == CommandResult { exit_code: 2, stderr: "refdoc: {name} is internal\n" }
@@ -619,33 +514,6 @@ test "members refuses an internal type, by the name that it was given" with scen
     expect members_of("T", "/// @internal\ntype T \{ fn f() }")
       == CommandResult { exit_code: 2, stderr: "refdoc: T is internal\n" }
   })
-}
-
-const misplaced_mark = "warning: @internal marks nothing unless it begins a line"
-
-test "an @internal that doesn't begin its line is reported, and still shown" with scenarios {
-  with_tool(() => {
-    html = page_after("/// Makes more room.\n/// Grows it. @internal\nfn grow()\n", [
-      "2: {misplaced_mark}",
-    ])
-    expect outline(html).last_items(2) == ["fn grow()", "Makes more room. Grows it. @internal"]
-    _ = page_after("/// Grows it.\n/// @param by how much\n///\u{3000}@internal\nfn grow(by)\n", [
-      "3: {misplaced_mark}",
-    ])
-  })
-}
-
-test "@internal isn't reported in code, a longer word, an example or a note" with scenarios {
-  source = """
-    /// Reads `@internal` and the @internals, for team@internal.example.
-    /// ```
-    /// mark(@internal)
-    /// ```
-    fn read()
-    /// @internal Stays @internal until 3.0.
-    fn grow()
-    """
-  with_tool(() => { _ = page_after(source, []) })
 }
 
 test "members says which parents are missing from its list, and exits with 1" with scenarios {

@@ -49,3 +49,47 @@ pub const file_type = `
   }
 
   `
+
+pub const marked_override = `
+  type A {
+    /// Waits.
+    fn wait()
+  }
+  type B : A {
+    /// Waits for {@link ms}.
+    /// @internal Only for tests.
+    fn wait(ms)
+  }
+  type C : B
+  type D : B { fn wait() }
+  `
+
+pub const internal_parent = `
+  /// @internal
+  type Base {
+    /// Copies {@link count} bytes.
+    fn copy(count) -> Base
+    /// @internal
+    fn refill()
+  }
+  type File : Base
+  `
+
+// Two files of one library, of which only the second marks io.pool.
+pub const pool = `
+  module io {
+    module pool {
+      fn take(size: Int) -> Bytes
+      type Slab { fn reset() }
+    }
+  }
+  `
+
+pub const pool_mark = `
+  module io {
+    /// @internal
+    module pool {
+      module deep { fn count() -> Int }
+    }
+  }
+  `
