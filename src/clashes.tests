@@ -24,6 +24,20 @@ test "each name gets one warning, which has full names and the first function th
   expect clashes_in(source) == ["6: m.T g m.A m.B.g", "6: m.T f m.A m.B.f"]
 }
 
+test "clashes are in the page's order, even if the parent has other functions too" {
+  source = `
+    /// @internal
+    type A { fn g()  fn f()  fn h() }
+    /// @internal
+    type B { fn f(x)  fn g(x) }
+    type T : A, B
+    `
+  expect warnings_in(source) == [
+    "5: T inherits g from A, which hides B.g, whose parameters differ",
+    "5: T inherits f from A, which hides B.f, whose parameters differ",
+  ]
+}
+
 const two_closes = `
   type Reader {
     /// Stops reading.

@@ -1,3 +1,5 @@
+import ./helpers { warnings_in }
+
 // Returns a comment that starts on line 1, and its warnings.
 fn read(text: Str) -> (Comment, List<Text>) {
   var lines = List<CommentLine>(), warnings = List<Warning>()
@@ -71,6 +73,20 @@ test "a link in a tag knows its line" {
 test "a link in the label of @see is reported, unless it's in code" {
   expect read("@see a which calls\n\{@link b}, and not `\{@link c}`").1
     == ["2: the link to b is in the label of @see, which is shown as plain text"]
+}
+
+test "a link in the label of @see is reported on its own line, below a plain comment" {
+  source = `
+    /// Does it.
+    /// @see g which calls
+    //
+    /// {@link f} twice
+    fn f()
+    /// Does more.
+    fn g()
+    `
+  expect warnings_in(source)
+    == ["4: the link to f is in the label of @see, which is shown as plain text"]
 }
 
 test "an unclosed example runs to the end of the comment" {

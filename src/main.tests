@@ -75,6 +75,19 @@ test "an error in a source leaves the old pages alone" with scenarios {
   })
 }
 
+test "a name that two files declare is an error, and nothing is written" with scenarios {
+  with_tool(() => {
+    write_file("a.api", "module m \{ fn f() }\n")
+    write_file("b.api", "module m \{\n  type f\n}\n")
+    expect run_command("build a.api b.api --out pages") == CommandResult {
+      exit_code: 2,
+      stderr: "b.api:2: error: f is already declared in this scope\n",
+    }
+
+    expect not io.exists("pages")
+  })
+}
+
 test "build replaces a file that has a page's name, and leaves the others" with scenarios {
   with_tool(() => {
     for name in ["index", "Deleted"] { write_file("docs/{name}.html", "By hand.") }

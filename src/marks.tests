@@ -2,7 +2,7 @@
 // does to that command.
 import ./helpers { outline, page_of, warnings_in }
 import ./reference
-import ./samples { file_type, internal_parent, marked_override, pool, pool_mark }
+import ./samples { file_type, internal_parent, marked_close, marked_override, pool, pool_mark }
 
 test "a marked function needs no documentation, and its note isn't checked" {
   source = `
@@ -66,6 +66,10 @@ test "a marked function hands on its text, but not its mark, and gets no link" {
     == ["Functions", "fn wait()", "Overrides B.wait", "Waits for ms. (from B.wait)"]
 }
 
+test "a marked function hides an unrelated parent's function of its name" {
+  expect not page_of(marked_close, "File").contains("close")
+}
+
 test "a public type still lists the unmarked functions of an internal parent" {
   expect warnings_in(internal_parent) == []
   expect outline(page_of(internal_parent, "File"))[2..] == [
@@ -87,6 +91,31 @@ test "an @internal that doesn't begin its line is reported, and still shown" {
   spaced = "/// Grows it.\n/// @param by how much\n///\u{3000}@internal\nfn grow(by)\n"
   expect warnings_in(spaced) == ["3: {misplaced}"]
   expect outline(page_of(spaced)).last() == "how much \u{3000}@internal"
+}
+
+test "a misplaced @internal in a module's later comment is reported after the comment is" {
+  expect warnings_in("/// Pools.\nmodule pool\n/// Helpers. @internal\nmodule pool\n")
+    == ["3: module pool already has a comment, and that one is used", "3: {misplaced}"]
+}
+
+test "a misplaced @internal is reported before the other flaws in its line" {
+  expect warnings_in(
+    "/// \{@link} @internal\n/// @returns a\n/// @returns \{@link} @internal\nfn f() -> T"
+  )
+    == [
+      "1: {misplaced}",
+      "1: a link is written \{@link NAME} or \{@link NAME label}",
+      "3: {misplaced}",
+      "3: @returns is repeated, and the first one is used",
+    ]
+}
+
+test "@internal isn't reported as a parameter's name, or in an unknown tag" {
+  source = "/// Does it.\n/// @param @internal a\n/// @since @internal\nfn f()"
+  expect warnings_in(source) == [
+    "2: f has no parameter named @internal",
+    "3: @since isn't a tag: the tags are @param, @returns, @see and @internal",
+  ]
 }
 
 test "@internal isn't reported in code, a longer word, an example or a note" {

@@ -3,7 +3,7 @@ import server/scenarios { CommandResult, read_file, run_command, write_file }
 import ./helpers { outline }
 import ./main { printed, with_tool, write_sources }
 import ./model
-import ./samples { internal_parent, io_module, marked_override, pool, pool_mark }
+import ./samples { internal_parent, io_module, marked_close, marked_override, pool, pool_mark }
 import ./sketches { Scale }
 
 fn members_of(name: Str, source: Str) -> CommandResult {
@@ -113,6 +113,13 @@ test "members doesn't uncover the function that a marked one overrides" with sce
   })
 }
 
+test "members leaves out an unrelated parent's function that a marked one hides" with scenarios {
+  with_tool(() => {
+    expect members_of("File", marked_close)
+      == CommandResult { stdout: "Reader.read(into: List<Map<Text, Int>?>, limit) -> Int?\n" }
+  })
+}
+
 test "members still lists the unmarked functions of an internal parent" with scenarios {
   with_tool(() => {
     expect members_of("File", internal_parent)
@@ -146,6 +153,22 @@ test "members says which parents are missing from its list, and exits with 1" wi
       exit_code: 1,
       stdout: "Temp.keep()\nFile.seek(to: Int)\n",
       stderr: "a.api:2: warning: the parent Reader isn't a type that's in scope\n",
+    }
+  })
+}
+
+test "members warns of missing parents in the order of the sources" with scenarios {
+  with_tool(() => {
+    write_file("a.api", "type Base : Gone \{ fn close() }\n")
+    write_file("b.api", "type File : Base, Lost \{ fn seek(to: Int) }\n")
+    expect run_command("members File a.api b.api") == CommandResult {
+      exit_code: 1,
+      stdout: "File.seek(to: Int)\nBase.close()\n",
+      stderr: `
+        a.api:1: warning: the parent Gone isn't a type that's in scope
+        b.api:1: warning: the parent Lost isn't a type that's in scope
+
+        `,
     }
   })
 }

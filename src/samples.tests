@@ -64,6 +64,18 @@ pub const marked_override = `
   type D : B { fn wait() }
   `
 
+pub const marked_close = `
+  type Pooled {
+    /// @internal
+    fn close()
+  }
+  type Reader {
+    fn close()
+    fn read(into:List<Map<Text,Int>?>, limit) -> Int?
+  }
+  type File : Pooled, Reader
+  `
+
 pub const internal_parent = `
   /// @internal
   type Base {

@@ -32,6 +32,11 @@ test "a carriage return ends a plain comment" {
   expect attached(source) == ["fn: Waits."]
 }
 
+test "a carriage return counts as a line in a warning" {
+  expect warnings_in("/// Moves.\r/// @param y down\r/// @param x across\rfn move(x, y)\r")
+    == ["3: x is declared before y, but documented after it"]
+}
+
 test "a character outside the notation is an error" {
   expect texts("\nfn é()") fails SourceError {
     place: Place { file: 0, line: 2 },
