@@ -50,19 +50,19 @@ fn Comment.add_tag(edit self, text: Str, place: Place, edit warnings: List<Warni
   match tag {
     "@param" => {
       (name, words) = prose.first_word(rest)
-      prose.check_marks(words, start_of(words, text, place), edit warnings)
+      warnings.append(prose.misplaced_marks(words, start_of(words, text, place)))
       if words.is_empty() { return :empty_tag("@param {name}".trim()) }
       if @parameters.has(name) { return :repeated_tag("@param {name}") }
       @parameters[name] = tag_ending_with(words, text, place, edit warnings)
     }
     "@returns" | "@return" => {
-      prose.check_marks(rest, start_of(rest, text, place), edit warnings)
+      warnings.append(prose.misplaced_marks(rest, start_of(rest, text, place)))
       if rest.is_empty() { return :empty_tag(tag) }
       if @returns is not none { return :repeated_tag(tag) }
       @returns = tag_ending_with(rest, text, place, edit warnings)
     }
     "@see" => {
-      prose.check_marks(rest, start_of(rest, text, place), edit warnings)
+      warnings.append(prose.misplaced_marks(rest, start_of(rest, text, place)))
       link = prose.parse_link(rest, place) else return :empty_tag(tag)
 
       // One link can't be inside another on a page.
@@ -221,7 +221,7 @@ pub fn parse(lines: [CommentLine], edit warnings: List<Warning>) -> Comment {
       :text if starts_paragraph(line_roles, at) => {
         open_paragraph = comment.description.size
         text = joined(lines[at..end_of_run(line_roles, at, :text)])
-        prose.check_marks(text, place, edit warnings)
+        warnings.append(prose.misplaced_marks(text, place))
         comment.description.push(prose.parse(text, place, edit warnings))
       }
       :tag => {

@@ -1,6 +1,7 @@
 // The markup inside a paragraph: `code` and {@link NAME label}.
 import scan
 import ./problems { Place, Warning }
+import ./tokens { name_bytes }
 
 // A link as it was written. `label` is empty if it has none.
 pub data Link { name: Text, label: Text, place: Place }
@@ -20,7 +21,6 @@ pub fn Paragraph.links(self) -> List<Link> {
 
 const link_opener = "\{@link"
 const mark = "@internal"
-const word_bytes = ascii_set_where(c => c is 'a'..='z' | 'A'..='Z' | '0'..='9' | '_')
 const blanks = ascii_set(" \t\n")
 const markup_starts = ascii_set("`\{")
 
@@ -71,6 +71,30 @@ fn skip_words(edit input: scan.Scanner) {
   _ = input.eat_until_one_of(markup_starts)
 }
 
+// What a stretch of a paragraph is. Markup that isn't closed counts as words.
+type Stretch = words | code(Str) | link(Link)
+
+// Goes through a paragraph that begins on the line `start`. `visit` gets each stretch, its text as
+// it was written, and the line where it begins.
+fn each_stretch(text: Str, start: Place, visit: fn(take Stretch, Str, Place)) {
+  var input = scan.new(text), place = start
+  while not input.is_at_end() {
+    offset = input.offset()
+    stretch: Stretch = if eat_code(edit input) is some(code) {
+      :code(code)
+    } else if eat_link(edit input, place) is some(link) {
+      :link(link)
+    } else {
+      skip_words(edit input)
+      :words
+    }
+
+    written = input.text_since(offset)
+    visit(stretch, written, place)
+    place.line += written.count("\n")
+  }
+}
+
 fn Paragraph.add_words(edit self, words: Str) {
   if words.is_empty() { return }
   if edit @spans.last() is some(:words(before)) {
@@ -80,49 +104,26 @@ fn Paragraph.add_words(edit self, words: Str) {
   }
 }
 
-// Reads a paragraph that begins on the line `start`. Markup that isn't closed stays as words.
 pub fn parse(text: Str, start: Place, edit warnings: List<Warning>) -> Paragraph {
   claim result.examples.is_empty()
 
-  var paragraph = Paragraph { spans: [] }, input = scan.new(text), place = start
-  while not input.is_at_end() {
-    offset = input.offset()
-    if eat_code(edit input) is some(code) {
-      paragraph.spans.push(:code(code))
-    } else if eat_link(edit input, place) is some(link) {
-      paragraph.spans.push(:link(link))
-    } else {
-      if input.rest.starts_with(link_opener) {
+  var paragraph = Paragraph { spans: [] }
+  each_stretch(text, start, (stretch, written, place) => match take stretch {
+    :code(code) => paragraph.spans.push(:code(code))
+    :link(link) => paragraph.spans.push(:link(link))
+    :words => {
+      if written.starts_with(link_opener) {
         warnings.push(Warning { place, problem: :malformed_link })
       }
 
-      skip_words(edit input)
-      paragraph.add_words(input.text_since(offset))
+      paragraph.add_words(written)
     }
-
-    place.line += input.text_since(offset).count("\n")
-  }
+  })
 
   paragraph
 }
 
-// Returns a paragraph as it was written, but with only the line breaks left of its code.
-fn without_code(text: Str, start: Place) -> Text {
-  var kept = "", input = scan.new(text)
-  while not input.is_at_end() {
-    offset = input.offset()
-    if eat_code(edit input) is some(code) {
-      kept.add("`{"\n".repeat(code.count("\n"))}`")
-    } else {
-      if eat_link(edit input, start) is none { skip_words(edit input) }
-      kept.add(input.text_since(offset))
-    }
-  }
-
-  kept
-}
-
-fn is_in_word(line: [u8], at: Int) -> Bool { line.get(at) is some(byte) and word_bytes.has(byte) }
+fn is_in_word(line: [u8], at: Int) -> Bool { line.get(at) is some(byte) and name_bytes.has(byte) }
 
 fn has_mark(line: [u8]) -> Bool {
   for at in 0..line.size {
@@ -136,15 +137,19 @@ fn has_mark(line: [u8]) -> Bool {
   false
 }
 
-// Warns once for each line of a paragraph that has @internal as a word, outside code.
-pub fn check_marks(text: Str, start: Place, edit warnings: List<Warning>) {
-  if not text.contains(mark) { return }
-  for down, line in without_code(text, start).lines() {
-    if has_mark(line) {
-      warnings.push(Warning {
-        place: Place { ..start, line: start.line + down },
-        problem: :misplaced_mark,
-      })
+// Returns a warning for each line of a paragraph that has @internal as a word, outside code.
+pub fn misplaced_marks(text: Str, start: Place) -> List<Warning> {
+  if not text.contains(mark) { return [] }
+  var places = List<Place>()
+  each_stretch(text, start, (stretch, written, place) => {
+    if stretch is :code(_) { return }
+
+    // Stretches only meet at a backtick or a brace, so no word is split between two.
+    for down, line in written.lines() {
+      if has_mark(line) { places.push(Place { ..place, line: place.line + down }) }
     }
-  }
+  })
+
+  places.dedup()
+  places.map(place => Warning { place, problem: :misplaced_mark })
 }

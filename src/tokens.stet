@@ -16,7 +16,7 @@ pub data Tokens {
   comments: Map<Int, List<CommentLine>> = Map(),
 }
 
-const name_bytes = ascii_set_where(c => c is 'a'..='z' | 'A'..='Z' | '0'..='9' | '_')
+pub const name_bytes = ascii_set_where(c => c is 'a'..='z' | 'A'..='Z' | '0'..='9' | '_')
 const symbol_bytes = ascii_set("\{}()<>,.:?")
 const no_break_space = "\u{a0}"
 
