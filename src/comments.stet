@@ -37,58 +37,106 @@ pub fn Comment.links(self) -> List<Link> {
   paragraphs.flat_map(paragraph => paragraph.links()) + @see_also
 }
 
-// Adds a tag with all of its lines, or returns the reason for leaving it out.
-fn Comment.add_tag(edit self, text: Str, place: Place, edit warnings: List<Warning>) -> Problem? {
-  // The only tag that's added is the one at `place`.
-  claim every name, tag in @parameters { tag.place == place or (old @parameters).get(name) == tag }
-  claim if @returns is some(tag) { tag.place == place or old @returns == tag }
-  claim every link in @see_also { link.place == place or (old @see_also).has(link) }
-  claim if @mark is some(marked) { marked == place or old @mark == marked }
-  claim @description == old @description and @examples == old @examples
+type BlockKind = paragraph | parameter(name: Str) | result | see | mark | unknown
+
+// A paragraph of the description, or a tag, with all of its lines.
+data Block {
+  kind: BlockKind,
+  // As it was written, such as @return. A paragraph has none.
+  tag: Str,
+  place: Place,
+  // All that follows the tag, and a parameter's name. It may begin on a later line than they do.
+  body: Str,
+  body_place: Place,
+}
+
+// Returns where `ending` begins, given that it's the end of a text that begins at `start`.
+fn place_of_ending(ending: Str, text: Str, start: Place) -> Place {
+  Place { ..start, line: start.line + text.count("\n") - ending.count("\n") }
+}
+
+fn Block.new(text: Str, role: Role, place: Place) -> Block {
+  if role != :tag {
+    return Block { kind: :paragraph, tag: "", place, body: text, body_place: place }
+  }
 
   (tag, rest) = prose.first_word(text)
-  match tag {
+  (kind, body) = match tag {
     "@param" => {
       (name, words) = prose.first_word(rest)
-      warnings.append(prose.misplaced_marks(words, start_of(words, text, place)))
-      if words.is_empty() { return :empty_tag("@param {name}".trim()) }
+      (BlockKind.parameter(name), words)
+    }
+    "@returns" | "@return" => (BlockKind.result, rest)
+    "@see" => (BlockKind.see, rest)
+    "@internal" => (BlockKind.mark, rest)
+    else => (BlockKind.unknown, rest)
+  }
+
+  Block { kind, tag, place, body, body_place: place_of_ending(body, text, place) }
+}
+
+// Whether the body was meant for readers, even if it's left out as a repeat. A mark's is a note for
+// maintainers, and an unknown tag's could be anything.
+fn Block.is_prose(self) -> Bool { @kind is not :mark | :unknown }
+
+fn Block.paragraph(self, edit warnings: List<Warning>) -> Paragraph {
+  prose.parse(@body, @body_place, edit warnings)
+}
+
+spec fn Block.is_tag_at(self, place: Place) -> Bool { @kind is not :paragraph and @place == place }
+
+// Adds a block, or returns the reason for leaving it out.
+fn Comment.add(edit self, block: Block, edit warnings: List<Warning>) -> Problem? {
+  // The only tag that can be added is the block itself.
+  claim every name, tag in @parameters {
+    block.is_tag_at(tag.place) or (old @parameters).get(name) == tag
+  }
+
+  claim if @returns is some(tag) { block.is_tag_at(tag.place) or old @returns == tag }
+  claim every link in @see_also { block.is_tag_at(link.place) or (old @see_also).has(link) }
+  claim if @mark is some(marked) { block.is_tag_at(marked) or old @mark == marked }
+
+  // Only a paragraph adds to the description, and no block adds an example.
+  claim @examples == old @examples
+  claim if block.kind is :paragraph {
+    @description.last() is some(added)
+      and @description == old @description + [added]
+      and added.examples.is_empty()
+  } else {
+    @description == old @description
+  }
+
+  match block.kind {
+    :paragraph => @description.push(block.paragraph(edit warnings))
+    :parameter(name) => {
+      if block.body.is_empty() { return :empty_tag("@param {name}".trim()) }
       if @parameters.has(name) { return :repeated_tag("@param {name}") }
-      @parameters[name] = tag_ending_with(words, text, place, edit warnings)
+      @parameters[name] = Tag { text: block.paragraph(edit warnings), place: block.place }
     }
-    "@returns" | "@return" => {
-      warnings.append(prose.misplaced_marks(rest, start_of(rest, text, place)))
-      if rest.is_empty() { return :empty_tag(tag) }
-      if @returns is not none { return :repeated_tag(tag) }
-      @returns = tag_ending_with(rest, text, place, edit warnings)
+    :result => {
+      if block.body.is_empty() { return :empty_tag(block.tag) }
+      if @returns is not none { return :repeated_tag(block.tag) }
+      @returns = Tag { text: block.paragraph(edit warnings), place: block.place }
     }
-    "@see" => {
-      warnings.append(prose.misplaced_marks(rest, start_of(rest, text, place)))
-      link = prose.parse_link(rest, place) else return :empty_tag(tag)
+    :see => {
+      link = prose.parse_link(block.body, block.place) else return :empty_tag(block.tag)
 
       // One link can't be inside another on a page.
-      for inner in tag_ending_with(link.label, text, place, edit warnings).text.links() {
+      label_place = place_of_ending(link.label, block.body, block.body_place)
+      for inner in prose.parse(link.label, label_place, edit warnings).links() {
         warnings.push(Warning { place: inner.place, problem: :link_in_label(inner.name) })
       }
 
       @see_also.push(link)
     }
-    "@internal" => {
-      if @mark is not none { return :repeated_tag(tag) }
-      @mark = place
+    :mark => {
+      if @mark is not none { return :repeated_tag(block.tag) }
+      @mark = block.place
     }
-    else => return :unknown_tag(tag)
+    :unknown => return :unknown_tag(block.tag)
   }
 
   none
-}
-
-// `words` is the end of the tag's `whole` text, and may begin on a later line than the tag does.
-fn start_of(words: Str, whole: Str, place: Place) -> Place {
-  Place { ..place, line: place.line + whole.count("\n") - words.count("\n") }
-}
-
-fn tag_ending_with(words: Str, whole: Str, place: Place, edit warnings: List<Warning>) -> Tag {
-  Tag { text: prose.parse(words, start_of(words, whole, place), edit warnings), place }
 }
 
 // Returns the end of the run of lines from `start` on that have this role.
@@ -217,18 +265,20 @@ pub fn parse(lines: [CommentLine], edit warnings: List<Warning>) -> Comment {
     invariant open_paragraph == introducer(classed, at)
 
     place = line.place
-    match line_roles[at] {
-      :text if starts_paragraph(line_roles, at) => {
-        open_paragraph = comment.description.size
-        text = joined(lines[at..end_of_run(line_roles, at, :text)])
-        warnings.append(prose.misplaced_marks(text, place))
-        comment.description.push(prose.parse(text, place, edit warnings))
-      }
-      :tag => {
-        prove is_tag_line(place, lines, classed)
-        open_paragraph = none
+    role = line_roles[at]
+    match role {
+      // This was read with the line that it continues.
+      :text if not starts_paragraph(line_roles, at) => {}
+      :text | :tag => {
+        prove role != :tag or is_tag_line(place, lines, classed)
+        open_paragraph = if role == :tag { none } else { comment.description.size }
         text = joined(lines[at..end_of_run(line_roles, at + 1, :text)])
-        if comment.add_tag(text, place, edit warnings) is some(problem) {
+        block = Block(text, role, place)
+        if block.is_prose() {
+          warnings.append(prose.misplaced_marks(block.body, block.body_place))
+        }
+
+        if comment.add(block, edit warnings) is some(problem) {
           warnings.push(Warning { place, problem })
         }
       }
@@ -245,8 +295,8 @@ pub fn parse(lines: [CommentLine], edit warnings: List<Warning>) -> Comment {
           none => comment.examples.push(example)
         }
       }
-      // These have no text, or were read with the line that they continue.
-      :text | :blank | :in_example | :closes_example => {}
+      // These have no text, or were read with their opening fence.
+      :blank | :in_example | :closes_example => {}
     }
   }
 
