@@ -66,7 +66,7 @@ fn stale_tags(comment: Comment, signature: Signature, function: Str) -> List<War
   warnings
 }
 
-fn misplaced_tags(comment: Comment, name: Str) -> List<Warning> {
+fn tags_outside_function(comment: Comment, name: Str) -> List<Warning> {
   var warnings = comment.parameters.map((_, tag) => {
     Warning { place: tag.place, problem: :tag_outside_function("@param", name) }
   })
@@ -208,7 +208,7 @@ fn warnings_about(library: Library, id: Id) -> List<Warning> {
   if declaration.comment is some(comment) {
     found.append(match declaration.kind {
       :function(signature) => stale_tags(comment, signature, name)
-      :module | :type(_) => misplaced_tags(comment, name)
+      :module | :type(_) => tags_outside_function(comment, name)
     })
 
     found.append(broken_links(library, id, comment))
