@@ -1,11 +1,11 @@
 // Works out all that a type offers: its own functions, and those that it inherits.
-import ./entries { namesakes }
+import ./entries { namesakes_in }
 import ./library { Id, Library }
 import ./names
 
 proof fn first_namesake(library: Library, owners: [Id], name: Text) {
   require every owner in owners { Int(owner) < library.declarations.size }
-  claim namesakes(library, owners, name).first()
+  claim namesakes_in(library, owners, name).first()
     == match owners.first_where(owner => library.declarations[owner].members.has(name)) {
       some(first) => library.declarations[first].members.get(name)
       none => none
@@ -19,7 +19,7 @@ proof fn first_namesake(library: Library, owners: [Id], name: Text) {
 pub fn of(library: Library, scope: Id) -> Map<Text, List<Id>> {
   spec owners = library.lineage(scope)
   claim every name: Text {
-    (result.get(name) else []) == namesakes(library, owners, name)
+    (result.get(name) else []) == namesakes_in(library, owners, name)
   }
 
   // Nothing that the scope or an ancestor declares is left out, and nothing is listed twice.
@@ -41,7 +41,7 @@ pub fn of(library: Library, scope: Id) -> Map<Text, List<Id>> {
   var found = Map<Text, List<Id>>()
   for at, owner in library.lineage(scope) {
     invariant every name: Text {
-      (found.get(name) else []) == namesakes(library, owners[..at], name)
+      (found.get(name) else []) == namesakes_in(library, owners[..at], name)
     }
 
     invariant every _, ids in found { ids.size > 0 }
@@ -50,7 +50,7 @@ pub fn of(library: Library, scope: Id) -> Map<Text, List<Id>> {
     for name, id in members {
       invariant every other: Text {
         (found.get(other) else [])
-          == namesakes(library, owners[..if _rest.has(other) { at } else { at + 1 }], other)
+          == namesakes_in(library, owners[..if _rest.has(other) { at } else { at + 1 }], other)
       }
 
       invariant every _, ids in found { ids.size > 0 }
