@@ -74,11 +74,11 @@ fn Survey.names_beyond(self, library: Library, heir: Id, parent: Id) -> Set<Text
 // An inherited function, and the current ones of its name that have another number of parameters.
 data Suspect { inherited: Id, rivals: List<Id> }
 
-fn suspect(library: Library, functions: [Id]) -> Suspect? {
-  count = arity(library, functions[0])
-  if functions.all(other => arity(library, other) == count) { return none }
-  rivals = library.current(functions).filter(other => arity(library, other) != count)
-  if rivals.is_empty() { none } else { Suspect { inherited: functions[0], rivals } }
+fn suspect(library: Library, namesakes: [Id]) -> Suspect? {
+  count = arity(library, namesakes[0])
+  if namesakes.all(other => arity(library, other) == count) { return none }
+  rivals = library.current(namesakes).filter(other => arity(library, other) != count)
+  if rivals.is_empty() { none } else { Suspect { inherited: namesakes[0], rivals } }
 }
 
 fn pass_over_pairs_of(library: Library, parent: Id, edit suspects: List<Suspect>) {
@@ -104,8 +104,8 @@ pub fn Survey.warnings(self, library: Library, heir: Id) -> List<Warning> {
     .sorted_by(parent => -@weights[parent])
   names = @names_beyond(library, heir, parents[0])
   if names.is_empty() { return [] }
-  offered = offers.named(library, heir, names).values()
-  var suspects = offered.filter_map(functions => suspect(library, functions))
+  offered = offers.of(library, heir, wanted: names).values()
+  var suspects = offered.filter_map(namesakes => suspect(library, namesakes))
   for parent in parents {
     if not suspects.is_empty() { pass_over_pairs_of(library, parent, edit suspects) }
   }

@@ -91,11 +91,11 @@ test "without a cycle, no page hides a different function in silence" (seed: u64
   library = loaded.library
   if loaded.warnings.any(each => each.problem is :own_ancestor(_)) { return }
   for heir: Id, _ in library.declarations {
-    for name, functions in offers.of(library, heir) {
-      if functions.size < 2 or library.owner(functions[0]) == heir { continue }
-      if library.current(functions)
+    for name, namesakes in offers.of(library, heir) {
+      if namesakes.size < 2 or library.owner(namesakes[0]) == heir { continue }
+      if library.current(namesakes)
           .map(id => arity(library, id))
-          .all(count => count == arity(library, functions[0])) {
+          .all(count => count == arity(library, namesakes[0])) {
         continue
       }
 

@@ -1,6 +1,7 @@
 // Works out what the reference says about a function: its own comment, with the gaps filled from
-// the functions that it overrides.
+// the functions that it overrides. offers.stet finds those, and says what `namesakes` are.
 import ./library { Id, Library }
+import ./offers
 import ./prose { Paragraph }
 
 // Text, and the declaration whose comment it's from. Its links are resolved from there.
@@ -120,34 +121,12 @@ pub fn merged(library: Library, namesakes: [Id]) -> Entry {
   }
 }
 
-// The functions with this name that are declared in these types, in the same order.
-pub spec fn namesakes_in(library: Library, owners: [Id], name: Text) -> [Id] {
-  owners.filter_map(owner => library.declarations.get(Int(owner))?.members.get(name))
-}
-
-// The functions of this one's name in its type, and then in that type's ancestors, in turn.
-spec fn authors_for(library: Library, function: Id) -> [Id] {
-  declaration = library.declarations.get(Int(function)) else return []
-  scope = declaration.scope else return []
-  namesakes_in(library, library.lineage(scope), declaration.name)
-}
-
-// Returns the function and then those that it overrides, in the order of its type's lineage.
-fn authors_of(library: Library, function: Id) -> List<Id> {
-  claim result.first() == function
-  claim result == authors_for(library, function)
-
-  name = library.declarations[function].name
-  owners = library.lineage(library.owner(function))
-  owners.filter_map(owner => library.declarations[owner].members.get(name))
-}
-
 pub fn of(library: Library, function: Id) -> Entry {
   // So all that's claimed of `merged` holds for the function and its namesakes in its lineage.
-  spec authors = authors_for(library, function)
-  claim authors.first() == function and result == merged(library, authors)
+  spec namesakes = offers.namesakes_around(library, function)
+  claim namesakes.first() == function and result == merged(library, namesakes)
 
-  merged(library, authors_of(library, function))
+  merged(library, offers.namesakes_of(library, function))
 }
 
 // Returns the first paragraph of the description that a function without a comment would get, if it

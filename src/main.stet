@@ -118,8 +118,8 @@ fn print_members(name: Str, sources: Sources) -> Outcome {
     fail Stop { outcome: :bad_input, message: "refdoc: {name} is internal" }
   }
 
-  for _, functions in offers.listed(library, id) {
-    Console.print("{library.full_name(functions[0])}{library.signature(functions[0]).text()}")
+  for _, namesakes in offers.listed(library, id) {
+    Console.print("{library.full_name(namesakes[0])}{library.signature(namesakes[0]).text()}")
   }
 
   missing = names.missing_ancestors(library, id)

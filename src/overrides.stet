@@ -13,8 +13,8 @@ spec fn Library.overrides(self, function: Id, other: Id) -> Bool {
     and @is_above(owner, function)
 }
 
-spec fn Library.is_current(self, function: Id, functions: [Id]) -> Bool {
-  every other in functions { not @overrides(other, function) }
+spec fn Library.is_current(self, function: Id, namesakes: [Id]) -> Bool {
+  every other in namesakes { not @overrides(other, function) }
 }
 
 // Adds a type's ancestors to a set that already has the ancestors of all that's in it.
@@ -52,13 +52,13 @@ pub fn Library.add_ancestors(self, edit seen: Set<Id>, from: Id) {
 }
 
 // Returns the functions that no earlier one overrides, and the ancestors of all their types.
-fn Library.sift(self, functions: [Id]) -> (Set<Id>, Set<Id>) {
-  claim @has_sifted(functions, functions.size, result.0, result.1)
+fn Library.sift(self, namesakes: [Id]) -> (Set<Id>, Set<Id>) {
+  claim @has_sifted(namesakes, namesakes.size, result.0, result.1)
 
   var kept = Set<Id>(), above = Set<Id>()
-  above.reserve(functions.size)
-  for at, function in functions {
-    invariant @is_closed(above.keys()) and @has_sifted(functions, at, kept, above)
+  above.reserve(namesakes.size)
+  for at, function in namesakes {
+    invariant @is_closed(above.keys()) and @has_sifted(namesakes, at, kept, above)
 
     owner = @owner(function)
     if above.has(owner) {
@@ -74,32 +74,32 @@ fn Library.sift(self, functions: [Id]) -> (Set<Id>, Set<Id>) {
 
 // Of functions that have one name, returns those that no other of them overrides, in the same
 // order.
-pub fn Library.current(self, functions: [Id]) -> List<Id> {
-  claim if functions.all_distinct(each => each) {
-    result == functions.filter(function => @is_current(function, functions))
+pub fn Library.current(self, namesakes: [Id]) -> List<Id> {
+  claim if namesakes.all_distinct(each => each) {
+    result == namesakes.filter(function => @is_current(function, namesakes))
   }
 
-  if functions.size < 2 { return copy functions }
-  (kept, above) = @sift(functions)
+  if namesakes.size < 2 { return copy namesakes }
+  (kept, above) = @sift(namesakes)
   if not kept.any(function => above.has(@owner(function))) {
-    prove every function in functions {
-      if functions.all_distinct(each => each) {
-        kept.has(function) == @is_current(function, functions)
+    prove every function in namesakes {
+      if namesakes.all_distinct(each => each) {
+        kept.has(function) == @is_current(function, namesakes)
       }
     }
 
-    return functions.filter(function => kept.has(function))
+    return namesakes.filter(function => kept.has(function))
   }
 
   // In a lineage, only a cycle puts one of those above a later one, or above itself. A search from
   // the other end tells which.
-  (from_the_end, _) = @sift(functions.reversed())
-  proof sifting_back_finds_later(self, functions, from_the_end)
-  prove every function in functions {
-    if functions.all_distinct(each => each) {
-      (kept.has(function) and from_the_end.has(function)) == @is_current(function, functions)
+  (from_the_end, _) = @sift(namesakes.reversed())
+  proof sifting_back_finds_later(self, namesakes, from_the_end)
+  prove every function in namesakes {
+    if namesakes.all_distinct(each => each) {
+      (kept.has(function) and from_the_end.has(function)) == @is_current(function, namesakes)
     }
   }
 
-  functions.filter(function => kept.has(function) and from_the_end.has(function))
+  namesakes.filter(function => kept.has(function) and from_the_end.has(function))
 }

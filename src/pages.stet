@@ -91,7 +91,7 @@ fn overrides(site: Site, overridden: [Id]) -> Html {
   }
 }
 
-// `namesakes` are the function, and then all those of its name in its type's ancestors.
+// The full entry for the first of `namesakes`.
 fn function_section(site: Site, namesakes: [Id], signature: Signature) -> Html {
   id = namesakes[0]
   name = site.library.declarations[id].name
@@ -122,11 +122,11 @@ fn summary(site: Site, id: Id, member: Declaration) -> Html {
   "<dt>{site.link_to(id, "<code>{member.name}</code>")}</dt><dd>{text}</dd>\n"
 }
 
-// `functions` are all those of one name in the type's ancestors, and the first is the one to list.
-fn inherited_item(site: Site, functions: [Id]) -> Html {
-  listed = functions[0]
+// The first of `namesakes`, as it's listed by a type that inherits it.
+fn inherited_item(site: Site, namesakes: [Id]) -> Html {
+  listed = namesakes[0]
   name = site.link_to(listed, "{site.library.declarations[listed].name}")
-  opening = entries.opening(site.library, functions)
+  opening = entries.opening(site.library, namesakes)
   "<dt>{function_signature(site, listed, name)}</dt><dd>{passage(site, opening, listed)}</dd>\n"
 }
 

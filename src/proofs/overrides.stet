@@ -28,38 +28,38 @@ proof fn has_ancestors(library: Library, ids: [Id], from: Id) {
   }
 }
 
-// What holds of Library.sift once it has been through `functions[..done]`.
+// What holds of Library.sift once it has been through `namesakes[..done]`.
 spec fn Library.has_sifted(
   self,
-  functions: [Id],
+  namesakes: [Id],
   done: Int,
   kept: Set<Id>,
   above: Set<Id>,
 ) -> Bool {
-  0 <= done <= functions.size
+  0 <= done <= namesakes.size
     and (every id: Id {
-      above.has(id) == any at in 0..done { @is_above(id, functions[at]) }
+      above.has(id) == any at in 0..done { @is_above(id, namesakes[at]) }
     })
-    and (every id in kept.keys() { functions[..done].has(id) })
-    and (if functions.all_distinct(each => each) { @keeps_firsts(functions, done, kept) })
+    and (every id in kept.keys() { namesakes[..done].has(id) })
+    and (if namesakes.all_distinct(each => each) { @keeps_firsts(namesakes, done, kept) })
 }
 
-spec fn Library.keeps_firsts(self, functions: [Id], done: Int, kept: Set<Id>) -> Bool {
-  0 <= done <= functions.size and every at in 0..done {
-    kept.has(functions[at])
-      == every earlier in 0..at { not @overrides(functions[earlier], functions[at]) }
+spec fn Library.keeps_firsts(self, namesakes: [Id], done: Int, kept: Set<Id>) -> Bool {
+  0 <= done <= namesakes.size and every at in 0..done {
+    kept.has(namesakes[at])
+      == every earlier in 0..at { not @overrides(namesakes[earlier], namesakes[at]) }
   }
 }
 
-proof fn sifting_back_finds_later(library: Library, functions: [Id], kept: Set<Id>) {
-  spec back = functions.reversed()
+proof fn sifting_back_finds_later(library: Library, namesakes: [Id], kept: Set<Id>) {
+  spec back = namesakes.reversed()
 
   require if back.all_distinct(each => each) { library.keeps_firsts(back, back.size, kept) }
 
-  claim every at, function in functions {
-    if functions.all_distinct(each => each) {
-      kept.has(function) == every later in at + 1..functions.size {
-        not library.overrides(functions[later], function)
+  claim every at, function in namesakes {
+    if namesakes.all_distinct(each => each) {
+      kept.has(function) == every later in at + 1..namesakes.size {
+        not library.overrides(namesakes[later], function)
       }
     }
   }
