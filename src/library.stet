@@ -106,6 +106,8 @@ pub data Declaration {
   members: Map<Text, Id> = Map(),
   // A type's parents, which are looked up once all the sources have been read.
   parents: List<Id> = [],
+  // The names among them that led to no type.
+  missing_parents: List<Text> = [],
 }
 
 // The first declaration is the top level: a module with no name, which all the sources share.
@@ -157,8 +159,9 @@ pub fn Library.set_comment(edit self, id: Id, take comment: Comment) {
 
 pub fn Library.mark(edit self, id: Id) { @declarations[id].is_marked = true }
 
-pub fn Library.set_parents(edit self, id: Id, take parents: List<Id>) {
-  @declarations[id].parents = parents
+pub fn Library.set_parents(edit self, id: Id, take found: List<Id>, take missing: List<Text>) {
+  @declarations[id].parents = found
+  @declarations[id].missing_parents = missing
 }
 
 // Returns the declaration and then the scopes around it, from the innermost to the top level.

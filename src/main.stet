@@ -122,7 +122,9 @@ fn print_members(name: Str, sources: Sources) -> Outcome {
     Console.print("{library.full_name(namesakes[0])}{library.signature(namesakes[0]).text()}")
   }
 
-  missing = names.missing_ancestors(library, id)
+  missing = library.lineage(id)
+    .sorted()
+    .flat_map(each => names.missing_parent_warnings(library.declarations[each]))
   if missing.is_empty() { return :success }
   warn(sources, missing)
 

@@ -1,5 +1,5 @@
 // Finds what a name refers to, from the innermost scope outward.
-import ./library { Id, Library, Parameter }
+import ./library { Declaration, Id, Library, Parameter }
 import ./problems { Warning }
 
 // A parameter is always one of the function whose comment has the link.
@@ -139,28 +139,30 @@ pub fn resolve_type(library: Library, user: Id, name: Str) -> Id? {
   if library.declarations[found].kind is :type(_) { found } else { none }
 }
 
-fn parents_of(library: Library, id: Id, edit warnings: List<Warning>) -> List<Id> {
-  :type(parent_names) = library.declarations[id].kind else return []
-  var parents = List<Id>()
+fn find_parents(edit library: Library, id: Id) {
+  :type(parent_names) = library.declarations[id].kind else return
+  var found = List<Id>(), missing = List<Text>()
   for name in parent_names {
     if resolve_type(library, id, name) is some(parent) {
-      parents.push(parent)
+      found.push(parent)
     } else {
-      warnings.push(Warning {
-        place: library.declarations[id].place,
-        problem: :unknown_parent(name),
-      })
+      missing.push(name)
     }
   }
 
-  parents
+  library.set_parents(id, found, missing)
+}
+
+pub fn missing_parent_warnings(heir: Declaration) -> List<Warning> {
+  heir.missing_parents.map(name => Warning { place: heir.place, problem: :unknown_parent(name) })
 }
 
 // Fills in each type's parents, and reports those that are missing or form a cycle.
 pub fn connect_parents(edit library: Library, edit warnings: List<Warning>) {
   for index in 0..library.declarations.size {
     id = Id.at(library.declarations, index)
-    library.set_parents(id, parents_of(library, id, edit warnings))
+    find_parents(edit library, id)
+    warnings.append(missing_parent_warnings(library.declarations[id]))
   }
 
   for id: Id, each in library.declarations {
@@ -168,11 +170,4 @@ pub fn connect_parents(edit library: Library, edit warnings: List<Warning>) {
       warnings.push(Warning { place: each.place, problem: :own_ancestor(library.full_name(id)) })
     }
   }
-}
-
-// Returns the warnings about the missing parents of a type and its ancestors, in declaration order.
-pub fn missing_ancestors(library: Library, id: Id) -> List<Warning> {
-  var warnings = List<Warning>()
-  for each in library.lineage(id).sorted() { _ = parents_of(library, each, edit warnings) }
-  warnings
 }
