@@ -1,8 +1,7 @@
 // The refdoc command. Only this module reads and writes files.
 import cli
 import io
-import ./names
-import ./offers
+import ./members
 import ./pages
 import ./problems { Place, SourceError, Warning }
 import ./reference { Reference }
@@ -110,29 +109,24 @@ fn build(sources: Sources, folder: Path) {
   }
 }
 
-fn print_members(name: Str, sources: Sources) -> Outcome {
-  library = load(sources).library
-  id = names.resolve_type(library, library.top(), name)
-    else fail Stop { outcome: :bad_input, message: "refdoc: {name} isn't a type" }
-  if library.is_internal(id) {
-    fail Stop { outcome: :bad_input, message: "refdoc: {name} is internal" }
-  }
-
-  for _, namesakes in offers.listed(library, id) {
-    Console.print("{library.full_name(namesakes[0])}{library.signature(namesakes[0]).text()}")
-  }
-
-  missing = library.lineage(id)
-    .sorted()
-    .flat_map(each => names.missing_parent_warnings(library.declarations[each]))
-  if missing.is_empty() { return :success }
-  warn(sources, missing)
-
-  // The runtime only reports lost output if the run would otherwise succeed.
+// The runtime only reports lost output if the run would otherwise succeed, so one that has printed
+// and won't succeed has to ask.
+fn stop_if_output_was_lost() {
   if Stdout.flush() is :failed(_) {
     fail Stop { outcome: :lost_output, message: "The program couldn't write its standard output." }
   }
+}
 
+fn print_members(name: Str, sources: Sources) -> Outcome {
+  library = load(sources).library
+  listing = members.of(library, name) catch refusal {
+    fail Stop { outcome: :bad_input, message: "refdoc: {name} {refusal.reason}" }
+  }
+
+  for line in listing.lines { Console.print(line) }
+  if listing.warnings.is_empty() { return :success }
+  warn(sources, listing.warnings)
+  stop_if_output_was_lost()
   :warnings
 }
 
