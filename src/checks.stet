@@ -2,9 +2,10 @@
 import ./clashes { Survey }
 import ./comments { Comment }
 import ./entries { Entry }
-import ./library { Id, Library, Signature, is_renamed }
+import ./library { Id, Library }
 import ./names
 import ./problems { Problem, Warning }
+import ./signatures { Signature, is_renamed }
 
 // Whether each of these is the name of a parameter, and they're in the order of the declaration.
 spec fn are_declared_in_order(tags: [Text], signature: Signature) -> Bool {

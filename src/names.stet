@@ -1,6 +1,7 @@
 // Finds what a name refers to, from the innermost scope outward.
-import ./library { Declaration, Id, Library, Parameter }
+import ./library { Declaration, Id, Library }
 import ./problems { Warning }
+import ./signatures { Parameter }
 
 // A parameter is always one of the function whose comment has the link.
 pub type Target = declaration(Id) | parameter(position: Int)

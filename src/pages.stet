@@ -1,10 +1,11 @@
 // Lays out the page of the top level, a module or a type.
 import markup
 import ./entries { Passage }
-import ./library { Declaration, Id, Signature }
+import ./library { Declaration, Id }
 import ./offers
 import ./prose { Example }
 import ./site { Site, parameter_anchor }
+import ./signatures { Signature }
 
 const style: Html = embed "style.html"
 const top_title = "Reference"

@@ -1,8 +1,9 @@
 // Reads the declarations of a source into the library. README.md describes the notation.
 import ./comments
-import ./library { Id, Kind, Library, Parameter, Signature, TypePart }
+import ./library { Id, Kind, Library }
 import ./problems { Problem, SourceError, Warning }
 import ./tokens { CommentLine, Token, Tokens }
+import ./signatures { Parameter, Signature, TypePart }
 
 type Cursor { tokens: [Token], at: Size = 0 }
 

@@ -1,8 +1,9 @@
 // Gives each declaration an address, and turns comments' text and links into HTML.
 import markup
-import ./library { Id, Library, TypePart, is_renamed }
+import ./library { Id, Library }
 import ./names { Target }
 import ./prose { Link, Paragraph }
+import ./signatures { TypePart, is_renamed }
 
 pub type Site {
   pub readonly library: read Library,
