@@ -80,7 +80,7 @@ fn examples_and_see_also(site: Site, id: Id) -> Html {
 }
 
 fn function_signature(site: Site, id: Id, name: Html) -> Html {
-  "<code>fn {name}{site.type_expression(site.library.signature(id).parts(), id)}</code>"
+  "<code>fn {name}{site.signature(id)}</code>"
 }
 
 fn overrides(site: Site, overridden: [Id]) -> Html {

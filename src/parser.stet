@@ -3,7 +3,7 @@ import ./comments
 import ./library { Id, Kind, Library }
 import ./problems { Problem, SourceError, Warning }
 import ./tokens { CommentLine, Token, Tokens }
-import ./signatures { Parameter, Signature, TypePart }
+import ./signatures { Fragment, Parameter, Signature }
 
 type Cursor { tokens: [Token], at: Size = 0 }
 
@@ -35,25 +35,25 @@ fn Cursor.dotted_name(edit self) -> Text {
 }
 
 // Counts angle brackets and doesn't recurse, so no depth of nesting can overflow the stack.
-fn Cursor.type_parts(edit self) -> List<TypePart> {
-  var parts = List<TypePart>(), depth = 0
+fn Cursor.written_type(edit self) -> List<Fragment> {
+  var fragments = List<Fragment>(), depth = 0
   loop {
-    parts.push(:name(@dotted_name()))
+    fragments.push(:type_name(@dotted_name()))
     if @eat("<") {
-      parts.push(:punctuation("<"))
+      fragments.push(:plain("<"))
       depth += 1
       continue
     }
 
-    if @eat("?") { parts.push(:punctuation("?")) }
+    if @eat("?") { fragments.push(:plain("?")) }
     while depth > 0 and @eat(">") {
-      parts.push(:punctuation(if @eat("?") { ">?" } else { ">" }))
+      fragments.push(:plain(if @eat("?") { ">?" } else { ">" }))
       depth -= 1
     }
 
-    if depth == 0 { return parts }
+    if depth == 0 { return fragments }
     if not @eat(",") { fail @unexpected("',' or '>'") }
-    parts.push(:punctuation(", "))
+    fragments.push(:plain(", "))
   }
 }
 
@@ -63,15 +63,15 @@ fn Cursor.signature(edit self) -> Signature {
   while not @eat(")") {
     place = @peek().place
     name = @name()
-    type_parts: List<TypePart> = if @eat(":") { @type_parts() } else { [] }
-    if not signature.add(Parameter { name, type_parts }) {
+    written_type: List<Fragment> = if @eat(":") { @written_type() } else { [] }
+    if not signature.add(Parameter { name, written_type }) {
       fail SourceError { place, message: "two parameters are named {name}" }
     }
 
     if not @eat(",") and @peek().text != ")" { fail @unexpected("',' or ')'") }
   }
 
-  if @eat("->") { signature.result_type = @type_parts() }
+  if @eat("->") { signature.result_type = @written_type() }
   signature
 }
 

@@ -1,15 +1,9 @@
+import ./signatures { text_of }
+
 fn read(sources: [Str]) -> (Library, List<Text>) {
   var library = Library(), warnings = List<Warning>()
   for file, source in sources { add_source(edit library, source, file, edit warnings) }
   (library, warnings.map(warning => "{warning.place.line}: {warning.problem.message()}"))
-}
-
-fn written(parts: [TypePart]) -> Text {
-  parts
-    .map(part => match part {
-      :name(text) | :punctuation(text) => text
-    })
-    .join("")
 }
 
 // Returns a line for each declaration.
@@ -21,8 +15,8 @@ fn outline(sources: [Str]) -> List<Text> {
       :module => ""
       :type(parents) => " : {parents.join(" ")}"
       :function(signature) => {
-        parameters = signature.parameters.map(each => "{each.name}={written(each.type_parts)}")
-        "({parameters.join(" ")}) {written(signature.result_type else [])}"
+        parameters = signature.parameters.map(each => "{each.name}={text_of(each.written_type)}")
+        "({parameters.join(" ")}) {text_of(signature.result_type else [])}"
       }
     }
 

@@ -1,10 +1,12 @@
 // A function's parameters and result, and how they're laid out.
 
-// A type as it was written, such as `Map<Text, shapes.Circle>?`.
-pub type TypePart = name(Text) | punctuation(Text)
-pub data Parameter { name: Text, type_parts: List<TypePart> }
+// A piece of a signature as it's shown. A type's name can become a link, and the rest is plain.
+pub type Fragment = type_name(Text) | plain(Text)
 
-pub type Signature { pub readonly parameters: List<Parameter>, pub result_type: List<TypePart>? }
+// `written_type` is one such as `Map<Text, shapes.Circle>?`, or is empty if it was left out.
+pub data Parameter { name: Text, written_type: List<Fragment> }
+
+pub type Signature { pub readonly parameters: List<Parameter>, pub result_type: List<Fragment>? }
   // No two parameters have the same name.
   claim every later in 0..@parameters.size {
     every earlier in 0..later { @parameters[earlier].name != @parameters[later].name }
@@ -50,30 +52,31 @@ pub fn Signature.add(edit self, take parameter: Parameter) -> Bool {
   true
 }
 
-// Lays out all that follows a function's name, such as `(count: Int) -> Bytes`. Only types can be
-// links, so a parameter's name counts as punctuation.
-pub fn Signature.parts(self) -> List<TypePart> {
-  var parts: List<TypePart> = [:punctuation("(")]
+// Lays out all that follows a function's name, such as `(count: Int) -> Bytes`.
+pub fn Signature.fragments(self) -> List<Fragment> {
+  var fragments: List<Fragment> = [:plain("(")]
   for at, parameter in @parameters {
     comma = if at == 0 { "" } else { ", " }
-    colon = if parameter.type_parts.is_empty() { "" } else { ": " }
-    parts.push(:punctuation("{comma}{parameter.name}{colon}"))
-    parts.extend(parameter.type_parts)
+    colon = if parameter.written_type.is_empty() { "" } else { ": " }
+    fragments.push(:plain("{comma}{parameter.name}{colon}"))
+    fragments.extend(parameter.written_type)
   }
 
-  parts.push(:punctuation(")"))
+  fragments.push(:plain(")"))
   if @result_type is some(returned) {
-    parts.push(:punctuation(" -> "))
-    parts.extend(returned)
+    fragments.push(:plain(" -> "))
+    fragments.extend(returned)
   }
 
-  parts
+  fragments
 }
 
-pub fn Signature.text(self) -> Text {
-  @parts()
-    .map(part => match part {
-      :name(text) | :punctuation(text) => text
+pub fn text_of(fragments: [Fragment]) -> Text {
+  fragments
+    .map(fragment => match fragment {
+      :type_name(text) | :plain(text) => text
     })
     .join("")
 }
+
+pub fn Signature.text(self) -> Text { text_of(@fragments()) }

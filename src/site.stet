@@ -3,7 +3,7 @@ import markup
 import ./library { Id, Library }
 import ./names { Target }
 import ./prose { Link, Paragraph }
-import ./signatures { TypePart, is_renamed }
+import ./signatures { is_renamed }
 
 pub type Site {
   pub readonly library: read Library,
@@ -152,12 +152,13 @@ pub fn Site.type_name(self, name: Str, user: Id) -> Html {
   if names.resolve_type(@library, user, name) is some(id) { @link_to(id, label) } else { label }
 }
 
-pub fn Site.type_expression(self, parts: [TypePart], user: Id) -> Html {
+// Shows all that follows a function's name, with a link for each type that's declared.
+pub fn Site.signature(self, function: Id) -> Html {
   var html: Html = ""
-  for part in parts {
-    html.add(match part {
-      :name(name) => @type_name(name, user)
-      :punctuation(text) => "{text}"
+  for fragment in @library.signature(function).fragments() {
+    html.add(match fragment {
+      :type_name(name) => @type_name(name, function)
+      :plain(text) => "{text}"
     })
   }
 
