@@ -1,5 +1,5 @@
 // All the declarations of all the sources, as a tree of scopes.
-part lineage, overrides, proofs/library, proofs/lineage, proofs/overrides
+part lineage, overrides, proofs/lineage, proofs/overrides
 
 import ./comments { Comment }
 import ./problems { Place }
@@ -124,99 +124,6 @@ pub fn Library.is_internal(self, id: Id) -> Bool {
   }
 
   true
-}
-
-spec fn Library.parents_of(self, id: Id) -> [Id] {
-  if @declarations.get(Int(id)) is some(found) { found.parents } else { [] }
-}
-
-// Whether going to a parent at most this many times can lead from `from` to `ancestor`.
-spec fn Library.reaches(self, from: Id, ancestor: Id, steps: Int) -> Bool {
-  decreases steps
-
-  if steps <= 0 { return ancestor == from }
-  ancestor == from or any child: Id {
-    @parents_of(child).has(ancestor) and @reaches(from, child, steps - 1)
-  }
-}
-
-// A path's length. An Int alone would limit it to 64 bits, and then two paths couldn't be joined.
-spec data Steps { count: Int }
-
-// Whether going to a parent one or more times can lead from `from` to `ancestor`.
-spec fn Library.descends(self, from: Id, ancestor: Id) -> Bool {
-  any child: Id, steps: Steps {
-    @reaches(from, child, steps.count) and @parents_of(child).has(ancestor)
-  }
-}
-
-// `known`, and then each of `ids` that's new.
-spec fn with_new(known: [Id], ids: [Id]) -> [Id] {
-  last = ids.last() else return known
-  before = with_new(known, ids[..ids.size - 1])
-  if before.has(last) { before } else { before + [last] }
-}
-
-// `from`, and then the parents of each of `children` as it lists them, without repeats.
-spec fn Library.listed_by(self, from: Id, children: [Id]) -> [Id] {
-  last = children.last() else return [from]
-  with_new(@listed_by(from, children[..children.size - 1]), @parents_of(last))
-}
-
-// Returns the declaration and then its ancestors, nearest first. Of those that are equally near,
-// the one that's listed first comes first. Each comes once, even if the parents form a cycle.
-pub fn Library.nearest_first(self, from: Id) -> Set<Id> {
-  claim result.keys().first() == from
-  claim every later in 0..result.size {
-    every earlier in 0..later { result.keys()[earlier] != result.keys()[later] }
-  }
-
-  // It has only ancestors, and has all of them.
-  claim every at, id in result.keys() { @reaches(from, id, at) }
-  claim every id: Id, steps: Size {
-    if @reaches(from, id, steps) { result.has(id) }
-  }
-
-  // None comes before one that's nearer.
-  claim every later in 0..result.size {
-    every earlier in 0..later {
-      every steps: Size {
-        if @reaches(from, result.keys()[later], steps) {
-          @reaches(from, result.keys()[earlier], steps)
-        }
-      }
-    }
-  }
-
-  // Ties go to the parents of the earlier type, and then to the parent that's listed first.
-  claim result.keys() == @listed_by(from, result.keys())
-
-  var found = Set.of([from]), at = 0
-  spec var depths: [Int] = [0]
-  while at < found.size {
-    invariant @has_searched(from, found.keys(), depths, at)
-      and found.keys() == @listed_by(from, found.keys()[..at])
-
-    spec before = found.keys()
-    spec parents = @parents_of(found.keys()[at])
-    for position, parent in @declarations[found.key_at(at)].parents {
-      invariant @has_searched(from, found.keys(), depths, at) and before.is_prefix_of(found.keys())
-      invariant found.keys() == with_new(before, parents[..position])
-      invariant every id in parents[..position] {
-        has_within(found.keys(), depths, id, depths[at] + 1)
-      }
-
-      if found.add(parent) {
-        prove parents.has(parent) and @reaches(from, parent, depths[at] + 1)
-        spec depths = depths + [depths[at] + 1]
-      }
-    }
-
-    at += 1
-  }
-
-  proof search_is_nearest_first(self, from, found.keys(), depths)
-  found
 }
 
 pub fn Library.owner(self, member: Id) -> Id {
