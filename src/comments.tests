@@ -1,4 +1,4 @@
-import ./helpers { warnings_in }
+import ./helpers { messages_of, warnings_in }
 
 // Returns a comment that starts on line 1, and its warnings.
 fn read(text: Str) -> (Comment, List<Text>) {
@@ -8,7 +8,7 @@ fn read(text: Str) -> (Comment, List<Text>) {
   }
 
   comment = parse(lines, edit warnings)
-  (comment, warnings.map(warning => "{warning.place.line}: {warning.problem.message()}"))
+  (comment, messages_of(warnings))
 }
 
 fn words(text: Str) -> Paragraph { Paragraph { spans: [:words(text)] } }

@@ -1,12 +1,15 @@
 import ./library { Id, Library }
 import ./pages
+import ./problems { Warning }
 import ./reference
 import ./site { Site }
 
-// Returns the warnings about one source, each after its line.
-pub fn warnings_in(source: Str) -> List<Text> {
-  reference.of([source]).warnings.map(each => "{each.place.line}: {each.problem.message()}")
+// Returns each warning's message, after its line.
+pub fn messages_of(warnings: [Warning]) -> List<Text> {
+  warnings.map(warning => "{warning.place.line}: {warning.problem.message()}")
 }
+
+pub fn warnings_in(source: Str) -> List<Text> { messages_of(reference.of([source]).warnings) }
 
 // Builds all the pages of one source, and returns the HTML of the one with this name.
 pub fn page_of(source: Str, name: Str = "index") -> Text {

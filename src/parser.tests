@@ -1,13 +1,14 @@
+import ./helpers { messages_of }
 import ./signatures { text_of }
 
 fn read(sources: [Str]) -> (Library, List<Text>) {
   var library = Library(), warnings = List<Warning>()
   for file, source in sources { add_source(edit library, source, file, edit warnings) }
-  (library, warnings.map(warning => "{warning.place.line}: {warning.problem.message()}"))
+  (library, messages_of(warnings))
 }
 
 // Returns a line for each declaration.
-fn outline(sources: [Str]) -> List<Text> {
+fn declarations_in(sources: [Str]) -> List<Text> {
   (library, _) = read(sources)
   var lines = List<Text>()
   for id: Id, declaration in library.declarations {
@@ -44,7 +45,7 @@ test "modules hold types, and both hold functions" {
       }
     }
     `
-  expect outline([source]) == [
+  expect declarations_in([source]) == [
     "top()",
     "a",
     "a.b",
@@ -56,7 +57,7 @@ test "modules hold types, and both hold functions" {
 
 test "a module can be opened again, and keeps its first comment" {
   sources = ["module m \{ fn a() }", "/// One.\nmodule m \{ fn b() }", "\n/// Two.\nmodule m"]
-  expect outline(sources) == ["m", "m.a()", "m.b()"]
+  expect declarations_in(sources) == ["m", "m.a()", "m.b()"]
   (library, warnings) = read(sources)
   kept = library.declarations[1].comment else panic("the module has no comment")
   expect kept.description[0].spans == [:words("One.")]
