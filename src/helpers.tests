@@ -54,3 +54,18 @@ pub fn outline(html: Str) -> List<Text> {
 pub fn between(html: Str, opener: Str, closer: Str) -> List<Text> {
   html.split_text(opener)[1..].map(rest => "{rest.cut_text(closer).0}")
 }
+
+// Expects each link on each page to lead to a page or an anchor, and no two of those to share an
+// address.
+pub fn expect_no_dead_links(library: Library) {
+  site = Site(library)
+  var addresses = Set<Text>(), links = List<Text>()
+  for id, file in site.files {
+    html = pages.page(site, id)
+    expect addresses.add("./{file}")
+    for anchor in between(html.text(), " id=\"", "\"") { expect addresses.add("./{file}#{anchor}") }
+    links.append(between(html.text(), " href=\"", "\""))
+  }
+
+  expect links.filter(link => not addresses.has(link)) == []
+}
