@@ -130,7 +130,8 @@ fn print_members(name: Str, sources: Sources) -> Outcome {
   :warnings
 }
 
-fn run(command: Command) -> Outcome {
+// As a part of main, this needn't free the library before the program ends.
+inline fn run(command: Command) -> Outcome {
   // Only `build` writes, and only once the sources have been read without an error. Nothing is
   // removed.
   claim before io.save(_, _, _) { command is :build(_, _) and load returned _ }

@@ -145,7 +145,7 @@ pub fn misplaced_marks(text: Str, start: Place) -> List<Warning> {
     if stretch is :code(_) { return }
 
     // Stretches only meet at a backtick or a brace, so no word is split between two.
-    for down, line in written.lines() {
+    for down, line in written.split('\n') {
       if has_mark(line) { places.push(Place { ..place, line: place.line + down }) }
     }
   })
