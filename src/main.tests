@@ -222,6 +222,31 @@ test "two builds at once act as if one ran after the other" with scenarios {
   with_tool(() => check_concurrent("build good.api -o docs", "build stale.api -o docs"))
 }
 
+const readme: Str = embed "../README.md"
+const timers: Str = embed "../example/timers.api"
+
+test "the first run in README.md goes as it's shown" with scenarios {
+  expect readme.contains("```\n{timers}```")
+  shown = readme.split_text("\n$ out/refdoc ")[1..].map(run => run.cut_text("\n```").0)
+  expect shown.size == 3
+  with_tool(() => {
+    write_file("example/timers.api", timers)
+    for run in shown {
+      (command, some(output)) = run.cut('\n') else panic("each of the commands prints something")
+      ended = run_command(command)
+      expect ended.stdout + ended.stderr == "{output}\n"
+    }
+
+    expect read_file("tmp/reference/Alarm.html") is some(html)
+      and outline(html).last_items(4) == [
+        "how long to pause (from [Timer.html#wait Timer.wait])",
+        "Inherited from [Timer.html Timer]",
+        "fn [Timer.html#cancel cancel]()",
+        "Ends the pause early.",
+      ]
+  })
+}
+
 // These count down, so that the order of the names isn't the order of the command line.
 fn source_name(file: Int) -> Text { "part{99 - file}.api" }
 
