@@ -95,3 +95,8 @@ test "a parent that rewrote a description beats the grandparent" {
   expect warnings_in(source) == []
   expect outline(page_of(source, "Deque")).has("Inserts it. (from [List.html#add List.add])")
 }
+
+test "inheritDoc in braces is plain text, so it takes the place of the inherited description" {
+  source = base + "type T : Base \{\n/// \{@inheritDoc}\nfn copy() }"
+  expect warnings_in(source) == [] and entry(source, "T.copy") == ["\{@inheritDoc} (T.copy)", "-"]
+}

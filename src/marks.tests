@@ -43,6 +43,24 @@ test "a marked function keeps its other warnings" {
   expect not page_of(shorter, "Temp").contains("open")
 }
 
+test "a note's second paragraph is description, so an override publishes it" {
+  source = `
+    type Base {
+      /// @internal Goes in 3.0.
+      ///
+      /// Unsafe for now.
+      fn grow()
+    }
+    type File : Base { fn grow() }
+    `
+  expect outline(page_of(source, "File")).last() == "Unsafe for now. (from Base.grow)"
+}
+
+test "@internal marks wherever it begins a line, even in a wrapped sentence" {
+  source = "/// Anything that is tagged\n/// @internal is left out.\nmodule m"
+  expect warnings_in(source) == [] and outline(page_of(source)) == ["Reference"]
+}
+
 test "a second @internal is a repeated tag" {
   source = "/// @internal\n/// @internal again\nfn trace(level: Int)\n"
   expect warnings_in(source) == ["2: @internal is repeated, and the first one is used"]

@@ -92,6 +92,12 @@ test "a plain comment inside an unclosed example lets two comments become one" {
   expect between(html, "<pre><code>", "</code></pre>") == ["Saves."]
 }
 
+test "a line of slashes lets an unclosed example carry its comment past a plain one" {
+  source = "/// Deletes everything.\n/// ```\n// fn wipe()\n////////\nfn save()\n"
+  expect warnings_in(source) == ["2: this example has no closing line of backticks"]
+  expect outline(page_of(source))[2..4] == ["fn save()", "Deletes everything."]
+}
+
 test "an example keeps a line that has more than three slashes" {
   source = "/// Does it.\n/// ```\n///// set up\n// plain\n/// f()\n/// ```\nfn f()\n"
   expect warnings_in(source) == []

@@ -38,6 +38,13 @@ cp good.api piped/index.html
 expect_exit 2 "$PROGRAM" build /dev/stdin --out piped < piped/index.html
 cmp good.api piped/index.html
 
+# A source in the output folder can't be a link that leads out of it.
+mkdir linked
+ln -s ../good.api linked/good.api
+expect_exit 2 "$PROGRAM" build linked/good.api --out linked
+expect_text err 'refdoc: linked/good.api: access is denied'
+[ ! -e linked/index.html ]
+
 printf 'type A { fn f(x:Int) }\ntype B : A\n' > types.api
 expect_exit 0 "$PROGRAM" members B types.api
 expect_text out 'A.f(x: Int)'
